@@ -1,0 +1,121 @@
+// All that a cell knows, and how it steers by that. This module imports nothing, so a cell can't
+// know where it is, what's on the slide or what its neighbors are doing.
+
+// An amount of light, in the whole units that cross one spot of the dish in one tick.
+pub const brightest = 100_000
+pub type Light = Int where 0 <= it <= brightest
+
+pub const full_energy = 80_000
+pub const hungry_below = 24_000
+pub const overexposed_above = 62_000
+pub type Energy = Int where 0 <= it <= full_energy
+
+// A cell burns this part of its store in each tick, so it remembers a meal for about two seconds.
+const burn_divisor = 64
+
+// The eyespot faces left, up, right and down in turn, and the cell remembers two whole rolls.
+pub const readings_per_roll = 4
+pub const memory = 2 * readings_per_roll
+
+// Light that's much dimmer than this all looks alike.
+const faint = 60
+
+// A hungry cell slows down in light that's brighter than this, and an overexposed one in dimmer.
+const comfortable = 1500
+
+pub type Mood = hungry | content | overexposed
+
+pub type Percent = Int where 0 <= it <= 100
+
+// What a cell does with its flagella. A positive `bend` turns it toward the side that its eyespot
+// is facing, and a negative one turns it away.
+pub data Stroke { bend: Int, effort: Percent }
+
+// The newest reading comes first.
+pub data Mind { readings: [Light; memory] = [0; memory], energy: Energy = 0 }
+
+pub fn Mind.feed(edit self, absorbed: Light) {
+  // Energy comes from absorbed light alone, and runs down in the dark.
+  claim @energy <= old @energy + absorbed
+  claim if absorbed == 0 and old @energy > 0 { @energy < old @energy }
+
+  @energy = min(@energy - @energy.ceil_div(burn_divisor) + absorbed, full_energy)
+}
+
+pub fn Mind.see(edit self, reading: Light) {
+  [a, b, c, d, e, f, g, _] = copy @readings
+  @readings = [reading, a, b, c, d, e, f, g]
+}
+
+pub fn Mind.mood(self) -> Mood {
+  if @energy < hungry_below { return :hungry }
+  if @energy > overexposed_above { :overexposed } else { :content }
+}
+
+pub fn Mind.steer(self) -> Stroke {
+  // Half a roll ago, the eyespot was facing the opposite way.
+  spec this_side = @readings[0]
+  spec other_side = @readings[2]
+
+  // A hungry cell never turns toward the darker side, nor an overexposed one toward the brighter.
+  claim if @energy < hungry_below and result.bend > 0 { this_side > other_side }
+  claim if @energy < hungry_below and result.bend < 0 { this_side < other_side }
+  claim if @energy > overexposed_above and result.bend > 0 { this_side < other_side }
+  claim if @energy > overexposed_above and result.bend < 0 { this_side > other_side }
+
+  // Both do turn, if one side is plainly brighter.
+  spec is_plain = max(this_side, other_side) >= 2 * min(this_side, other_side) + 10
+  claim if is_plain and not (hungry_below <= @energy <= overexposed_above) { result.bend != 0 }
+
+  Stroke {
+    bend: contrast(@readings[0], @readings[2]) * @appetite() / 100,
+    effort: max(@restlessness(), @alarm()),
+  }
+}
+
+// How much brighter `a` looks than `b`, from -100 to 100. Like an eye, this goes by their ratio.
+fn contrast(a: Light, b: Light) -> Int { (300 * (a - b) / (a + b + faint)).clamp(-100, 100) }
+
+// How much the cell wants more light, from 100 when it's hungry to -100 when it's overexposed.
+fn Mind.appetite(self) -> Int {
+  fullness = 200 * (@energy - hungry_below) / (overexposed_above - hungry_below)
+  (100 - fullness).clamp(-100, 100)
+}
+
+// A cell hurries through light that doesn't suit it, and idles in light that does.
+fn Mind.restlessness(self) -> Percent {
+  // One of any two readings is sideways, and so isn't dimmed by the cell's own shadow.
+  glare = contrast(max(@readings[0], @readings[1]), comfortable)
+  match @mood() {
+    :hungry => (-glare).clamp(12, 100)
+    :content => 8
+    :overexposed => (glare / 2).clamp(8, 100)
+  }
+}
+
+// In steady light, each roll looks like the one before. A cell bolts when it doesn't, which is why
+// fast flicker blurs the picture.
+pub fn Mind.alarm(self) -> Percent {
+  var change = 0, total = comfortable
+  for age in 0..readings_per_roll {
+    (now, before) = (@readings[age], @readings[age + readings_per_roll])
+    change += (now - before).abs()
+    total += now + before
+  }
+
+  (400 * change / total - 100).clamp(0, 100)
+}
+
+// Whatever two cells have lived through, once they've had the same eight readings and have the same
+// energy, they steer alike.
+pub proof fn steers_by_recent_readings_and_energy(a: Mind, b: Mind, recent: [Light; memory]) {
+  claim if a.energy == b.energy {
+    after_seeing(a, recent).steer() == after_seeing(b, recent).steer()
+  }
+}
+
+spec fn after_seeing(mind: Mind, recent: [Light; memory]) -> Mind {
+  var later = mind
+  for reading in recent { later.see(reading) }
+  later
+}
