@@ -1,0 +1,111 @@
+// A cell's body, which rolls as it swims and does what its mind says.
+import math { tau }
+import random { Rng }
+import shading { Vec2, direction }
+import ./mind { Light, Mind }
+import ./spots { Spot }
+
+// Depth runs from the surface, where the light comes in, to the paper on the floor of the dish.
+pub const floor_depth = 1000
+pub type Depth = Int where 0 <= it <= floor_depth
+
+// These are for one tick, at full effort.
+const top_speed: F32 = 0.5
+const top_dive = 14
+
+// The sharpest turn that one glance can cause, in radians.
+const sharpest_turn: F32 = 1.1
+
+// The water jostles a cell by up to this angle between glances, whatever the cell wants.
+const jostle: F32 = 0.22
+
+// How far to the side an eyespot gathers light from.
+const eye_reach: F32 = 1.6
+
+pub table Facing | next: Facing | sideways: F32 | downward: Int {
+  left           | :up          | -1            | 0
+  up             | :right       | 0             | -1
+  right          | :down        | 1             | 0
+  down           | :left        | 0             | 1
+}
+
+// `facing` is the way that the eyespot will face at its next glance, which is `glance_in` ticks
+// away. `absorbed` and `on_eyespot` are the light that the cell met in the latest tick.
+pub data Cell {
+  id: Int,
+  at: Vec2,
+  depth: Depth,
+  heading: Vec2,
+  speed: F32 = 0,
+  dive: Int = 0,
+  facing: Facing = :left,
+  glance_in: Int = 1,
+  absorbed: Light = 0,
+  on_eyespot: Light = 0,
+  mind: Mind = Mind {},
+}
+
+pub fn Cell.new(id: Int, at: Vec2, edit rng: Rng) -> Cell {
+  Cell {
+    id,
+    at,
+    depth: rng.below(floor_depth),
+    heading: direction(F32(rng.float()) * tau),
+    facing: Facing.all[rng.below(4)],
+    glance_in: rng.between(1, 4),
+  }
+}
+
+pub fn Cell.spot(self) -> Spot { spots.under(@at) }
+
+// The spot that the eyespot is looking into.
+pub fn Cell.gaze(self) -> Spot {
+  spots.under(@at + @heading.perpendicular() * (@facing.sideways * eye_reach))
+}
+
+// Lives for one tick on the light that has just fallen.
+pub fn Cell.live(edit self, edit rng: Rng) {
+  @mind.feed(@absorbed)
+  @glance_in -= 1
+  if @glance_in <= 0 {
+    @glance()
+    @roll(edit rng)
+  }
+
+  @move_by(@heading * @speed)
+  @depth = (@depth + @dive).clamp(0, floor_depth)
+}
+
+// One rule does all the steering. Bending toward the eyespot is a turn when that faces sideways,
+// and a climb or a dive when it faces up or down.
+fn Cell.glance(edit self) {
+  @mind.see(@on_eyespot)
+  stroke = @mind.steer()
+  @speed = top_speed * F32(stroke.effort) / 100
+  match @facing {
+    :left | :right => @turn(@facing.sideways * sharpest_turn * F32(stroke.bend) / 100)
+    :up | :down => @dive = @facing.downward * top_dive * stroke.bend / 100
+  }
+}
+
+// A cell rolls about twice a second, but not evenly, so no lamp can keep time with it.
+fn Cell.roll(edit self, edit rng: Rng) {
+  (delay, knock) = rng.float32_pair()
+  @facing = @facing.next
+  @glance_in = 3 + (delay * 3).to_int_clamped(0, 2)
+  @turn((knock * 2 - 1) * jostle)
+}
+
+fn Cell.turn(edit self, angle: F32) {
+  @heading = @heading.rotate(direction(angle)).normalize_or_zero()
+}
+
+// A cell that meets the glass bounces off it.
+pub fn Cell.move_by(edit self, step: Vec2) {
+  @at += step
+  if (@at - spots.center).length_squared() <= spots.dish_radius * spots.dish_radius { return }
+
+  outward = (@at - spots.center).normalize_or_zero()
+  @at = spots.center + outward * spots.dish_radius
+  @heading -= outward * (2 * max(@heading.dot(outward), 0))
+}

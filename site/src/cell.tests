@@ -1,0 +1,39 @@
+import shading { vec2 }
+
+// Swims east from the middle for a second. The eyespot reads `north` or `south` when it looks that
+// way, and a little more from above than from below.
+fn after_swimming(energy: mind.Energy, north: Light, south: Light) -> Cell {
+  var rng = random.new(1)
+  var cell = Cell { id: 0, at: spots.center + 0.5, depth: 500, heading: vec2(1, 0) }
+  cell.mind.readings = [500; mind.memory]
+  for _ in 0..30 {
+    cell.mind.energy = energy
+    cell.on_eyespot = match cell.facing {
+      :up => 500
+      :down => 200
+      else => if spots.middle_of(cell.gaze()).y < cell.at.y { north } else { south }
+    }
+
+    cell.live(edit rng)
+  }
+
+  cell
+}
+
+test "a hungry cell turns toward the brighter side, and climbs" {
+  expect after_swimming(0, 900, 300).heading.y < -0.5
+  expect after_swimming(0, 300, 900).heading.y > 0.5
+  expect after_swimming(0, 500, 500).depth < 400
+}
+
+test "an overexposed cell turns toward the darker side, and dives" {
+  expect after_swimming(mind.full_energy, 900, 300).heading.y > 0.5
+  expect after_swimming(mind.full_energy, 300, 900).heading.y < -0.5
+  expect after_swimming(mind.full_energy, 500, 500).depth > 600
+}
+
+test "no push takes a cell out of the dish" (x: i16, y: i16) {
+  var cell = Cell { id: 0, at: spots.center, depth: 0, heading: vec2(1, 0) }
+  cell.move_by(vec2(F32(x), F32(y)))
+  expect (cell.at - spots.center).length() < spots.dish_radius + 0.001
+}

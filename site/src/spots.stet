@@ -1,0 +1,22 @@
+// The dish and the slide share one square grid of spots. Each spot has a beam of light of its own,
+// and is about as wide as a cell. Every place is measured in spots, from the top left corner.
+import shading { Vec2, vec2 }
+
+pub const across = 192
+pub const count = across * across
+pub const center = vec2(96, 96)
+pub const dish_radius: F32 = 94
+
+pub type Spot = Int where 0 <= it < count
+
+// Past an edge, this is the nearest spot inside.
+pub fn under(place: Vec2) -> Spot {
+  place.y.to_int_clamped(0, across - 1) * across + place.x.to_int_clamped(0, across - 1)
+}
+
+pub fn middle_of(spot: Int) -> Vec2 { vec2(F32(spot % across), F32(spot / across)) + 0.5 }
+
+expect under(vec2(3.9, 2.1)) == 2 * across + 3
+expect under(vec2(-5, 500)) == count - across
+
+test "a spot's middle is over that spot" (spot: Spot) { expect under(middle_of(spot)) == spot }
