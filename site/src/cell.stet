@@ -11,7 +11,9 @@ pub type Depth = Int where 0 <= it <= floor_depth
 
 // These are for one tick, at full effort.
 const top_speed: F32 = 0.5
-const top_dive = 14
+const top_dive = 30
+
+const sinking_speed = 9
 
 // The sharpest turn that one glance can cause, in radians.
 const sharpest_turn: F32 = 1.1
@@ -42,6 +44,7 @@ pub data Cell {
   glance_in: Int = 1,
   absorbed: Light = 0,
   on_eyespot: Light = 0,
+  is_sinking: Bool = false,
   mind: Mind = Mind {},
 }
 
@@ -63,8 +66,15 @@ pub fn Cell.gaze(self) -> Spot {
   spots.under(@at + @heading.perpendicular() * (@facing.sideways * eye_reach))
 }
 
+pub fn Cell.has_landed(self) -> Bool { @is_sinking and @depth == floor_depth }
+
 // Lives for one tick on the light that has just fallen.
 pub fn Cell.live(edit self, edit rng: Rng) {
+  if @is_sinking {
+    (@speed, @depth) = (0, min(@depth + sinking_speed, floor_depth))
+    return
+  }
+
   @mind.feed(@absorbed)
   @glance_in -= 1
   if @glance_in <= 0 {
