@@ -1,0 +1,58 @@
+// The lamp, and the image of the slide that it throws on the dish.
+import math { tau }
+import shading { fract, mix, smoothstep }
+import ./mind { Light }
+import ./slide { Slide }
+import ./spots
+
+pub const ticks_per_second = 30
+
+// What a lamp at zero stops sends through clear glass. It just overexposes a cell that has no
+// shade.
+pub const usual_light = 4000
+
+// Even whole soot lets this much through, so under a fierce lamp it's the comfortable place.
+const soot_leak: F32 = 0.02
+
+// Some light is scattered into a halo round each bright shape, which leads cells in from the dark.
+const halo_share: F32 = 0.1
+const halo_radius = 5
+
+// Each stop doubles the brightness, and a lamp with no `hertz` is steady.
+pub data Lamp { stops: F64 = 0, hertz: F64 = 0 }
+
+// Where the lamp is in its beat one tick later. A beat runs from 0 to 1, and is brightest at its
+// ends. A lamp that's made steady finishes its beat, so that it doesn't stay dark or jump.
+pub fn Lamp.beat_after(self, beat: F32) -> F32 {
+  if @hertz > 0 { return fract(beat + F32(@hertz) / ticks_per_second) }
+  if 0 < beat < 0.95 { beat + 0.05 } else { 0 }
+}
+
+// The brightness as a multiple of the usual one.
+pub fn Lamp.power(self, beat: F32) -> F32 {
+  F32(2.0.pow(@stops)) * mix(0.05, 1, smoothstep(-0.8, 0.2, (beat * tau).cos()))
+}
+
+// The part of the lamp's light that reaches each spot.
+pub fn project(slide: Slide) -> List<F32> {
+  sharp = slide.clarity.map(level => mix(soot_leak, 1, F32(level) / 255))
+  halo = blur_and_flip(blur_and_flip(blur_and_flip(blur_and_flip(sharp))))
+  List.filled_by(spots.count, spot => mix(sharp[spot], halo[spot], halo_share))
+}
+
+// Blurs along the rows and swaps them with the columns, so two calls blur both ways.
+fn blur_and_flip(image: [F32]) -> List<F32> {
+  List.filled_by(spots.count, spot => {
+    (row, column) = (spot % spots.across, spot / spots.across)
+    var sum: F32 = 0
+    for offset in -halo_radius..=halo_radius {
+      sum += image[row * spots.across + (column + offset).clamp(0, spots.across - 1)]
+    }
+
+    sum / (2 * halo_radius + 1)
+  })
+}
+
+pub fn light_through(image: [F32], power: F32) -> List<Light> {
+  image.map(share => (share * power * usual_light).to_int_clamped(0, mind.brightest))
+}
