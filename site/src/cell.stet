@@ -1,7 +1,7 @@
 // A cell's body, which rolls as it swims and does what its mind says.
 import math { tau }
 import random { Rng }
-import shading { Vec2, direction }
+import shading { Vec2, direction, vec2 }
 import ./mind { Light, Mind }
 import ./spots { Spot }
 
@@ -10,13 +10,13 @@ pub const floor_depth = 1000
 pub type Depth = Int where 0 <= it <= floor_depth
 
 // These are for one tick, at full effort.
-const top_speed: F32 = 0.5
+const top_speed: F32 = 0.42
 const top_dive = 30
 
 const sinking_speed = 9
 
 // The sharpest turn that one glance can cause, in radians.
-const sharpest_turn: F32 = 1.1
+const sharpest_turn: F32 = 1
 
 // The water jostles a cell by up to this angle between glances, whatever the cell wants.
 const jostle: F32 = 0.22
@@ -32,12 +32,14 @@ pub table Facing | next: Facing | sideways: F32 | downward: Int {
 }
 
 // `facing` is the way that the eyespot will face at its next glance, which is `glance_in` ticks
-// away. `absorbed` and `on_eyespot` are the light that the cell met in the latest tick.
+// away. Until then, the heading is rotated by `veer` in each tick. `absorbed` and `on_eyespot` are
+// the light that the cell met in the latest tick.
 pub data Cell {
   id: Int,
   at: Vec2,
   depth: Depth,
   heading: Vec2,
+  veer: Vec2 = vec2(1, 0),
   speed: F32 = 0,
   dive: Int = 0,
   facing: Facing = :left,
@@ -77,37 +79,31 @@ pub fn Cell.live(edit self, edit rng: Rng) {
 
   @mind.feed(@absorbed)
   @glance_in -= 1
-  if @glance_in <= 0 {
-    @glance()
-    @roll(edit rng)
-  }
+  if @glance_in <= 0 { @roll(@glance(), edit rng) }
 
+  @heading = @heading.rotate(@veer)
   @move_by(@heading * @speed)
   @depth = (@depth + @dive).clamp(0, floor_depth)
 }
 
 // One rule does all the steering. Bending toward the eyespot is a turn when that faces sideways,
-// and a climb or a dive when it faces up or down.
-fn Cell.glance(edit self) {
+// and a climb or a dive when it faces up or down. Returns the angle of the turn.
+fn Cell.glance(edit self) -> F32 {
   @mind.see(@on_eyespot)
   stroke = @mind.steer()
   @speed = top_speed * F32(stroke.effort) / 100
-  match @facing {
-    :left | :right => @turn(@facing.sideways * sharpest_turn * F32(stroke.bend) / 100)
-    :up | :down => @dive = @facing.downward * top_dive * stroke.bend / 100
-  }
+  if @facing is :up | :down { @dive = @facing.downward * top_dive * stroke.bend / 100 }
+  @facing.sideways * sharpest_turn * F32(stroke.bend) / 100
 }
 
-// A cell rolls about twice a second, but not evenly, so no lamp can keep time with it.
-fn Cell.roll(edit self, edit rng: Rng) {
+// Starts the next quarter of a roll, and spreads a turn over it. A cell rolls about twice a second,
+// though not quite evenly.
+fn Cell.roll(edit self, turn: F32, edit rng: Rng) {
   (delay, knock) = rng.float32_pair()
   @facing = @facing.next
   @glance_in = 3 + (delay * 3).to_int_clamped(0, 2)
-  @turn((knock * 2 - 1) * jostle)
-}
-
-fn Cell.turn(edit self, angle: F32) {
-  @heading = @heading.rotate(direction(angle)).normalize_or_zero()
+  @veer = direction((turn + (knock * 2 - 1) * jostle) / F32(@glance_in))
+  @heading = @heading.normalize_or_zero()
 }
 
 // A cell that meets the glass bounces off it.

@@ -1,37 +1,35 @@
 // The lamp, and the image of the slide that it throws on the dish.
 import math { tau }
-import shading { fract, mix, smoothstep }
+import shading { fract, mix }
 import ./mind { Light }
 import ./slide { Slide }
 import ./spots
 
 pub const ticks_per_second = 30
 
-// What a lamp at zero stops sends through clear glass. It just overexposes a cell that has no
-// shade.
-pub const usual_light = 4000
+// What a lamp at zero stops sends through clear glass. Much more would overexpose a cell.
+pub const usual_light = 4500
 
 // Even whole soot lets this much through, so under a fierce lamp it's the comfortable place.
-const soot_leak: F32 = 0.02
+const soot_leak: F32 = 0.05
 
 // Some light is scattered into a halo round each bright shape, which leads cells in from the dark.
-const halo_share: F32 = 0.1
+const halo_share: F32 = 0.05
 const halo_radius = 5
 
 // Each stop doubles the brightness, and a lamp with no `hertz` is steady.
 pub data Lamp { stops: F64 = 0, hertz: F64 = 0 }
 
-// Where the lamp is in its beat one tick later. A beat runs from 0 to 1, and is brightest at its
-// ends. A lamp that's made steady finishes its beat, so that it doesn't stay dark or jump.
+// Where the lamp is in its beat one tick later. A beat runs from 0 to 1, and a lamp that's made
+// steady finishes its beat, so that it doesn't stay dark or jump.
 pub fn Lamp.beat_after(self, beat: F32) -> F32 {
   if @hertz > 0 { return fract(beat + F32(@hertz) / ticks_per_second) }
   if 0 < beat < 0.95 { beat + 0.05 } else { 0 }
 }
 
-// The brightness as a multiple of the usual one.
-pub fn Lamp.power(self, beat: F32) -> F32 {
-  F32(2.0.pow(@stops)) * mix(0.05, 1, smoothstep(-0.8, 0.2, (beat * tau).cos()))
-}
+// The brightness as a multiple of the usual one. A beat swells as much as it dips, so flicker
+// changes when the light comes, and not how much of it there is.
+pub fn Lamp.power(self, beat: F32) -> F32 { F32(2.0.pow(@stops)) * (1 + 0.9 * (beat * tau).sin()) }
 
 // The part of the lamp's light that reaches each spot.
 pub fn project(slide: Slide) -> List<F32> {

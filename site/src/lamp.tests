@@ -23,6 +23,6 @@ test "the light is bright under clear glass, dim beside it and faint far away" {
   slide.stroke(vec2(40, 120), vec2(40, 120), 20)
   surface = light_through(project(slide), 1)
   expect surface[spots.under(vec2(40, 120))] >= usual_light - 1
-  expect 120 < surface[spots.under(vec2(62, 120))] < 400
-  expect 79 <= surface[spots.under(vec2(120, 40))] <= 80
+  expect 255 < surface[spots.under(vec2(62, 120))] < 400
+  expect 224 <= surface[spots.under(vec2(120, 40))] <= 225
 }

@@ -1,10 +1,10 @@
 // How light falls through the dish. Each spot's beam meets the cells in that spot from the surface
-// down, and each takes a quarter of what's left.
+// down, and each takes a sixth of what's left.
 import ./cell { Cell }
 import ./mind { Light }
 import ./spots
 
-pub const absorbed_divisor = 4
+pub const absorbed_divisor = 6
 
 pub spec fn is_shallowest_first(cells: [Cell]) -> Bool {
   every later in 0..cells.size {
@@ -19,7 +19,7 @@ pub spec fn absorbed_in(spot: Int, cells: [Cell]) -> Int {
 pub spec fn has_its_share(surface: [Light], in_front: [Cell], cell: Cell) -> Bool {
   require surface.size == spots.count
 
-  cell.absorbed == (surface[cell.spot()] - absorbed_in(cell.spot(), in_front)) / 4
+  cell.absorbed == (surface[cell.spot()] - absorbed_in(cell.spot(), in_front)) / 6
 }
 
 // `beams` begins as the light on the surface, and ends as the light that reaches the floor.
@@ -30,7 +30,7 @@ pub fn shine(edit beams: [Light], edit cells: [Cell]) {
   // In every spot, all of the light is either absorbed or reaches the floor.
   claim every spot in 0..spots.count { beams[spot] + absorbed_in(spot, cells) == (old beams)[spot] }
 
-  // A cell gets a quarter of what the cells in front of it have left.
+  // A cell gets a sixth of what the cells in front of it have left.
   claim every k, cell in cells { has_its_share(old beams, cells[..k], cell) }
 
   // Light does nothing else to a cell.

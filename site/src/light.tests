@@ -8,8 +8,8 @@ fn eastbound(at: Vec2, depth: Depth, facing: Facing = :up) -> Cell {
   Cell { id: 0, at, depth, heading: vec2(1, 0), facing }
 }
 
-test "each cell in a stack gets a quarter of what's left, and shades no other spot" {
-  var beams = List.filled(spots.count, Light(6400))
+test "each cell in a stack gets a sixth of what's left, and shades no other spot" {
+  var beams = List.filled(spots.count, Light(6480))
   var cells = [
     eastbound(here, 10),
     eastbound(here, 20),
@@ -17,13 +17,13 @@ test "each cell in a stack gets a quarter of what's left, and shades no other sp
     eastbound(here, 40),
   ]
   shine(edit beams, edit cells)
-  expect cells.map(cell => cell.absorbed) == [1600, 1200, 1600, 900]
-  expect beams[spots.under(here)] == 2700 and beams[spots.under(to_the_south)] == 4800
-  expect beams.count(beam => beam == 6400) == spots.count - 2
+  expect cells.map(cell => cell.absorbed) == [1080, 900, 1080, 750]
+  expect beams[spots.under(here)] == 3750 and beams[spots.under(to_the_south)] == 5400
+  expect beams.count(beam => beam == 6480) == spots.count - 2
 }
 
 test "an eyespot sees the shadow of a neighbor that's above it, and not of one below" {
-  var beams = List.filled(spots.count, Light(6400))
+  var beams = List.filled(spots.count, Light(6480))
   var cells = [
     eastbound(here, 10, facing: :right),
     eastbound(to_the_south, 20, facing: :down),
@@ -32,5 +32,5 @@ test "an eyespot sees the shadow of a neighbor that's above it, and not of one b
     eastbound(here, 50, facing: :up),
   ]
   shine(edit beams, edit cells)
-  expect cells.map(cell => cell.on_eyespot) == [6400, 4800, 4800, 6400, 2700]
+  expect cells.map(cell => cell.on_eyespot) == [6480, 5400, 5400, 6480, 3750]
 }

@@ -5,13 +5,13 @@
 pub const brightest = 100_000
 pub type Light = Int where 0 <= it <= brightest
 
-pub const full_energy = 80_000
+pub const full_energy = 140_000
 pub const hungry_below = 24_000
-pub const overexposed_above = 62_000
+pub const overexposed_above = 110_000
 pub type Energy = Int where 0 <= it <= full_energy
 
-// A cell burns this part of its store in each tick, so it remembers a meal for about two seconds.
-const burn_divisor = 64
+// A cell burns this part of its store in each tick, so it remembers a meal for about four seconds.
+const burn_divisor = 128
 
 // The eyespot faces left, up, right and down in turn, and the cell remembers two whole rolls.
 pub const readings_per_roll = 4
@@ -20,8 +20,10 @@ pub const memory = 2 * readings_per_roll
 // Light that's much dimmer than this all looks alike.
 const faint = 60
 
-// A hungry cell slows down in light that's brighter than this, and an overexposed one in dimmer.
-const comfortable = 1500
+// A hungry cell slows down in light that's nourishing, and an overexposed one in light that's
+// bearable.
+const nourishing = 1500
+const bearable = 4000
 
 pub type Mood = hungry | content | overexposed
 
@@ -76,34 +78,39 @@ pub fn Mind.steer(self) -> Stroke {
 // How much brighter `a` looks than `b`, from -100 to 100. Like an eye, this goes by their ratio.
 fn contrast(a: Light, b: Light) -> Int { (300 * (a - b) / (a + b + faint)).clamp(-100, 100) }
 
-// How much the cell wants more light, from 100 when it's hungry to -100 when it's overexposed.
+// How much the cell wants more light, from 100 when it's hungry to -100 when it's overexposed. A
+// content cell begins to shy away a little before it has had too much.
 fn Mind.appetite(self) -> Int {
-  fullness = 200 * (@energy - hungry_below) / (overexposed_above - hungry_below)
-  (100 - fullness).clamp(-100, 100)
+  match @mood() {
+    :hungry => 100
+    :content => 100 - 120 * (@energy - hungry_below) / (overexposed_above - hungry_below)
+    :overexposed => -100
+  }
 }
 
 // A cell hurries through light that doesn't suit it, and idles in light that does.
 fn Mind.restlessness(self) -> Percent {
   // One of any two readings is sideways, and so isn't dimmed by the cell's own shadow.
-  glare = contrast(max(@readings[0], @readings[1]), comfortable)
+  light = max(@readings[0], @readings[1])
   match @mood() {
-    :hungry => (-glare).clamp(12, 100)
+    :hungry => contrast(nourishing, light).clamp(12, 100)
     :content => 8
-    :overexposed => (glare / 2).clamp(8, 100)
+    :overexposed => (160 * (light - bearable) / (light + bearable)).clamp(8, 100)
   }
 }
 
-// In steady light, each roll looks like the one before. A cell bolts when it doesn't, which is why
-// fast flicker blurs the picture.
+// A cell compares each roll with the one before. Crossing an edge, or a slow fade, makes it all
+// brighter or all darker. Fast flicker makes it both at once, and the cell bolts.
 pub fn Mind.alarm(self) -> Percent {
-  var change = 0, total = comfortable
+  var brighter = 0, darker = 0, total = nourishing
   for age in 0..readings_per_roll {
     (now, before) = (@readings[age], @readings[age + readings_per_roll])
-    change += (now - before).abs()
+    brighter += max(now - before, 0)
+    darker += max(before - now, 0)
     total += now + before
   }
 
-  (400 * change / total - 100).clamp(0, 100)
+  (1800 * min(brighter, darker) / total - 180).clamp(0, 100)
 }
 
 // Whatever two cells have lived through, once they've had the same eight readings and have the same

@@ -1,0 +1,33 @@
+// The whole world: a lamp, shining through a slide, onto a dish. The page runs this module as
+// Wasm, and reaches the world only through its exports.
+import ./dish { Dish }
+import ./lamp { Lamp }
+import ./slide { Slide }
+import ./snapshot { Snapshot, Speck }
+import ./spots
+
+pub const first_pouring = 48_000
+
+pub unique type Darkroom { dish: Dish, image: List<F32>, beat: F32 = 0, power: F32 = 1 }
+
+export fn open(seed: u32, slide: Slide) -> Darkroom {
+  var dish = Dish.new(seed)
+  dish.pour(first_pouring, spots.center, spots.dish_radius)
+  Darkroom { dish, image: lamp.project(slide) }
+}
+
+export fn Darkroom.load(edit self, slide: Slide) { @image = lamp.project(slide) }
+
+export fn Darkroom.tick(edit self, setting: Lamp) {
+  @beat = setting.beat_after(@beat)
+  @power = setting.power(@beat)
+  @dish.step(lamp.light_through(@image, @power))
+}
+
+export fn Darkroom.snapshot(self) -> Snapshot {
+  lamplight = @power * lamp.usual_light
+  var swimmers = List<u32>()
+  for swimmer in @dish.swimmers { swimmers.extend(Speck.of(swimmer, lamplight).pack()) }
+
+  Snapshot { swimmers, floor: @dish.floor.map(beam => F32(beam) / lamplight), power: @power }
+}

@@ -1,0 +1,57 @@
+import shading { Vec2 }
+import ./cell { Cell }
+
+// Clear upright bars, which cover a quarter of the slide.
+fn is_on_bar(place: Vec2) -> Bool { place.x.to_int_clamped() % 32 < 8 }
+
+fn bars() -> Slide {
+  Slide.painted(place => if is_on_bar(place) { 1 } else { 0 })
+}
+
+fn Darkroom.expose(edit self, setting: Lamp, seconds: Int) {
+  for _ in 0..seconds * lamp.ticks_per_second { @tick(setting) }
+}
+
+fn Darkroom.percent_on_bars(self) -> Int {
+  100 * @dish.swimmers.count(swimmer => is_on_bar(swimmer.at)) / @dish.swimmers.size
+}
+
+fn percent_on_bars_under(setting: Lamp) -> Int {
+  var room = open(1, bars())
+  room.expose(setting, 12)
+  room.percent_on_bars()
+}
+
+test "a steady lamp develops the slide, fast flicker blurs it, and it comes back" {
+  set_time_limit(120s)
+  var room = open(1, bars())
+  expect 23 <= room.percent_on_bars() <= 27
+  room.expose(Lamp {}, 8)
+  expect room.percent_on_bars() > 90
+  room.expose(Lamp { hertz: 3.5 }, 8)
+  expect room.percent_on_bars() < 65
+  room.expose(Lamp {}, 8)
+  expect room.percent_on_bars() > 90
+}
+
+test "a slow pulse leaves the picture sharp" {
+  set_time_limit(120s)
+  expect percent_on_bars_under(Lamp { hertz: 0.25 }) > 85
+}
+
+test "a fierce lamp drives the cells under the soot, and makes a negative" {
+  set_time_limit(120s)
+  expect percent_on_bars_under(Lamp { stops: 4 }) < 5
+}
+
+test "in a bright light, overexposed cells lie behind their neighbors" {
+  set_time_limit(120s)
+  var room = open(1, bars())
+  room.expose(Lamp { stops: 1 }, 12)
+  overexposed = room.dish.swimmers.filter(swimmer => swimmer.mind.mood() == :overexposed)
+  content = room.dish.swimmers.filter(swimmer => swimmer.mind.mood() == :content)
+  expect overexposed.size > 1000
+  expect mean_depth(overexposed) > mean_depth(content) + 50
+}
+
+fn mean_depth(cells: [Cell]) -> Int { cells.sum(cell => Int(cell.depth)) / cells.size }

@@ -1,0 +1,91 @@
+// The dish from above. The room is dark, so the cells shine with the light that they catch.
+import browser
+import graphics { Fragment, Frame, RenderPass, Texture }
+import shading {
+  Camera2d, Quad, Rgb, Vec2, black, direction, exp, noise, rgb, smoothstep, transparent, vec2,
+}
+import ./scene { Scene, dark_water, lamp_color, pigment }
+import ./spots
+
+// The picture is a little wider than the grid, to leave room for the glass.
+pub const camera = Camera2d { top_left: vec2(-4, -4), size: vec2(200, 200) }
+
+// This matches the page's background.
+const bench = shading.srgb(0x0b0f0d)
+
+pub fn draw(canvas: HTMLCanvasElement, world: Scene) {
+  var frame = Frame.new(canvas)
+  water = frame.render_to_texture(frame.width, frame.height, transparent, (edit pass) => {
+    pass.camera = camera
+    pass.fill(pixel => floor_color(world, pixel.position_2d()))
+    draw_specks(edit pass, world)
+  })
+
+  glow = frame.render_to_texture(160, 160, transparent, (edit pass) => {
+    pass.fill(pixel => blurred(pixel, water))
+  })
+
+  frame.render_to_screen(black, (edit pass) => {
+    pass.camera = camera
+    pass.fill(pixel => {
+      light = pixel.sample(water, pixel.uv).rgb() + pixel.sample(glow, pixel.uv).rgb() * 0.22
+      in_glass(develop(light), pixel.position_2d())
+    })
+  })
+}
+
+// The paper on the floor shows whatever light the cells have let by.
+pub fn floor_color(world: Scene, place: Vec2) -> Rgb {
+  light = max(world.floor.sample(place / spots.across).r * world.glare.sqrt() - 0.04, 0)
+  ripple = noise(place * 0.07 + world.time * 0.15) + noise(place * 0.11 - world.time * 0.2)
+  dark_water * (0.5 + ripple * 0.6) + lamp_color * (light * light / (light + 0.25) * 0.55)
+}
+
+fn draw_specks(edit pass: RenderPass, world: Scene) {
+  world.draw_swimmers(
+    edit pass,
+    :alpha,
+    speck => {
+      radius = 0.22 + speck.quirk * 0.1 + speck.energy * 0.3
+
+      // A fast cell is drawn as a streak.
+      across = speck.heading * (radius * 1.2 + speck.speed * 1.2)
+      Quad { center: speck.at, across, down: speck.heading.perpendicular() * radius }
+    },
+    (speck, point, _) => {
+      color =
+        pigment(speck.energy) * (world.shine_of(speck) * (1.25 - point.length_squared() * 0.7))
+      color.with_alpha(smoothstep(1, 0.5, point.length()) * 0.9)
+    },
+  )
+}
+
+const glow_samples = 32
+
+// Turning by this much each time spreads samples evenly round a point.
+const golden_angle: F32 = 2.4
+
+fn blurred(pixel: Fragment, picture: Texture) -> Rgb {
+  var sum = black
+  for k in 0..glow_samples {
+    offset = direction(F32(k) * golden_angle) * (0.03 * F32(k) / glow_samples)
+    sum += pixel.sample(picture, pixel.uv + offset).rgb()
+  }
+
+  sum / glow_samples
+}
+
+// Lets bright colors fade gently to white, as they do on film.
+pub fn develop(light: Rgb) -> Rgb { light.map(amount => 1 - exp(-amount * 1.25)) }
+
+// Puts the dish's wall round the water, with a red safelight on one side and a pale gleam opposite.
+fn in_glass(water: Rgb, place: Vec2) -> Rgb {
+  beyond = (place - spots.center).length() - spots.dish_radius
+  side = (place - spots.center).normalize_or_zero().dot(vec2(-0.6, -0.8))
+  gleam = rgb(0.03, 0.045, 0.04)
+    + rgb(0.45, 0.55, 0.5) * smoothstep(0.6, 1, side).powi(3)
+    + rgb(0.4, 0.06, 0.025) * smoothstep(-0.4, -1, side).powi(2)
+  edges = exp(-(beyond - 0.9).powi(2) * 12) * 0.6 + exp(-(beyond - 3.6).powi(2) * 14)
+  glass = gleam * (0.12 + edges)
+  water.mix(glass, smoothstep(0.3, 0.8, beyond)).mix(bench, smoothstep(3.8, 4.3, beyond))
+}

@@ -1,0 +1,72 @@
+// Runs the world: it ticks 30 times a second, and is drawn on every frame.
+import browser
+import gpu
+import graphics
+import ./darkroom { Darkroom }
+import ./dish_picture
+import ./lamp { Lamp }
+import ./plates
+import ./scene { Scene }
+
+// A slow machine runs the world slowly, and doesn't fall ever further behind.
+const most_ticks_per_frame = 3.0
+
+pub var has_gpu: Bool? = none
+var dish_canvas: HTMLCanvasElement? = none
+
+pub fn show_dish_on(canvas: HTMLCanvasElement) { @dish_canvas = canvas }
+
+// A browser may take its GPU away, as after a long sleep, and then have none for a while.
+task find_gpu {
+  loop {
+    @has_gpu = await gpu.start()
+    if @has_gpu == true {
+      await gpu.lost()
+      @has_gpu = none
+    }
+
+    await sleep(2s)
+  }
+}
+
+task play {
+  // The world isn't on the GPU, so it outlasts the loss of one.
+  var room = darkroom.open(1, plates.fern())
+  loop {
+    await until @has_gpu == true
+    await play_until_gpu_is_lost(edit room)
+  }
+}
+
+fn play_until_gpu_is_lost(edit room: Darkroom) {
+  var world = Scene.new()
+  var last_frame = await Window.next_frame(), ticks_due = 1.0
+  loop {
+    now = await Window.next_frame()
+    if @has_gpu != true { return }
+
+    ticks = min((now - last_frame) / 1000 * lamp.ticks_per_second, most_ticks_per_frame)
+    last_frame = now
+    ticks_due += ticks
+    if ticks_due >= 1 { advance(edit room, edit world, ticks_due.to_int_clamped()) }
+
+    ticks_due -= ticks_due.floor()
+    world.time += F32(ticks) / lamp.ticks_per_second
+    world.ahead = F32(ticks_due)
+    draw(world)
+  }
+}
+
+fn advance(edit room: Darkroom, edit world: Scene, ticks: Int) {
+  for _ in 0..ticks { room.tick(Lamp {}) }
+  world.update(room.snapshot())
+}
+
+fn draw(world: Scene) {
+  if fitted(@dish_canvas) is some(canvas) { dish_picture.draw(canvas, world) }
+}
+
+fn fitted(canvas: HTMLCanvasElement?) -> HTMLCanvasElement? {
+  graphics.resize_to_display(try canvas)
+  canvas
+}

@@ -1,0 +1,85 @@
+// The world as it is on the GPU, which all of the pictures draw from.
+import gpu
+import graphics { Fragment, RenderPass, Texture }
+import shading { Quad, Rgb, Rgba, Vec2, gray, mix, rgb, smoothstep, vec2 }
+import ./mind
+import ./snapshot { Snapshot, Speck, words_per_swimmer }
+import ./spots
+
+pub const lamp_color = rgb(1, 0.74, 0.36)
+pub const dark_water = rgb(0.001, 0.004, 0.006)
+
+// `glare` is how bright the lamp is drawn, and `ahead` is the part of a tick that has passed since
+// the snapshot.
+pub type Scene {
+  words: gpu.Buffer<u32>,
+  pub readonly floor: Texture,
+  pub readonly glare: F32 = 1,
+  pub time: F32 = 0,
+  pub ahead: F32 = 0,
+}
+
+pub fn Scene.new() -> Scene {
+  Scene {
+    words: gpu.Buffer.of(List<u32>()),
+    floor: graphics.create_writable_texture(spots.across, spots.across),
+  }
+}
+
+pub fn Scene.update(edit self, latest: Snapshot) {
+  @words = gpu.Buffer.of(latest.swimmers)
+  floor = gpu.Buffer.of(latest.floor)
+  @floor.fill((column, row) => gray(floor.items()[row * spots.across + column]).opaque())
+
+  // The cells get all of the flicker, but the screen follows it slowly, so that it never flashes.
+  @glare = mix(@glare, latest.power, 0.04)
+}
+
+pub fn Scene.swimmer_count(self) -> Size { @words.size / words_per_swimmer }
+
+// Draws the swimmers from the deepest up. `place` leaves one out by returning none, and `color` is
+// given a point in its quad, from (-1, -1) to (1, 1).
+pub inline fn Scene.draw_swimmers(
+  self,
+  edit pass: RenderPass,
+  blend: graphics.Blend,
+  place: pure fn(Speck) -> Quad?,
+  color: pure fn(Speck, Vec2, Fragment) -> Rgba,
+) {
+  (camera, count) = (pass.camera, @swimmer_count())
+  pass.draw(
+    :triangle_strip,
+    4,
+    count,
+    blend,
+    (number, instance) => {
+      speck = @speck(count - 1 - instance)
+      quad = try place(speck)
+      corner = vec2(F32(number % 2), F32(number / 2)) * 2 - 1
+      (camera.project(quad.center + quad.across * corner.x + quad.down * corner.y), (speck, corner))
+    },
+    (pixel, (speck, point), _) => color(speck, point, pixel),
+  )
+}
+
+fn Scene.speck(self, index: Int) -> Speck {
+  (words, first) = (@words.items(), index * words_per_swimmer)
+  speck = Speck.unpack(words[first], words[first + 1], words[first + 2])
+  Speck { ..speck, at: speck.at + speck.heading * (speck.speed * @ahead) }
+}
+
+// A hungry cell is a thin blue-green, a fed one is leaf green, and an overexposed one turns gold.
+pub fn pigment(energy: F32) -> Rgb {
+  hungry = F32(mind.hungry_below) / mind.full_energy
+  overexposed = F32(mind.overexposed_above) / mind.full_energy
+  rgb(0.02, 0.3, 0.27)
+    .mix(rgb(0.04, 0.5, 0.08), smoothstep(0, hungry * 1.6, energy))
+    .mix(rgb(0.3, 0.68, 0.05), smoothstep(hungry * 1.6, overexposed, energy))
+    .mix(rgb(0.95, 0.42, 0.04), smoothstep(overexposed - 0.02, overexposed + 0.06, energy))
+}
+
+// How brightly a cell shines with the light that it catches.
+pub fn Scene.shine_of(self, speck: Speck) -> F32 {
+  light = max(speck.light * @glare, 0)
+  0.02 + speck.quirk * speck.quirk * 0.05 + 1.7 * light / (light + 0.9)
+}

@@ -1,0 +1,45 @@
+// Helpers for the tests that open the page.
+import shading { Rgb, Vec2, black, rgb, vec2 }
+import test_tabs { BrowserTab, css, open_blank_tab, wait }
+import ./dish_picture
+
+// The software GPU is slow, so drawing is off except while a test looks.
+pub fn open_page() -> BrowserTab {
+  tab = open_blank_tab()
+  tab.add_gpu()
+  tab.resize(1100, 700)
+  tab.set_frame_rate(10)
+  tab.set_gpu_drawing(false)
+  tab.visit("/")
+  wait(200ms)
+  tab
+}
+
+pub fn redraw(tab: BrowserTab) {
+  tab.set_gpu_drawing(true)
+  wait(100ms)
+  tab.set_gpu_drawing(false)
+}
+
+// Where a place is, in pixels, on a canvas that shows the whole dish.
+fn pixel_of(tab: BrowserTab, canvas: Str, place: Vec2) -> Vec2 {
+  camera = dish_picture.camera
+  (place - camera.top_left) / camera.size * F32(tab.bounding_box(css(canvas)).width)
+}
+
+// The mean color round a place, from 0 to 255. One pixel might fall between two cells.
+pub fn color_near(tab: BrowserTab, canvas: Str, place: Vec2) -> Rgb {
+  (middle, step) = (pixel_of(tab, canvas, place), pixel_of(tab, canvas, vec2(-3.5, -3.5)).x)
+  var sum = black
+  for k in 0..16 {
+    at = middle + (vec2(F32(k % 4), F32(k / 4)) - 1.5) * step
+    color = tab.color_at(css(canvas), F64(at.x), F64(at.y))
+    sum += rgb(F32(color.r), F32(color.g), F32(color.b))
+  }
+
+  sum / 16
+}
+
+pub fn is_leaf_green(color: Rgb) -> Bool { color.g > 130 and color.g > max(color.r, color.b) + 30 }
+
+pub fn is_dark(color: Rgb) -> Bool { max(color.r, max(color.g, color.b)) < 90 }
