@@ -1,10 +1,64 @@
 @import "stet/look";
 @palette { color: #8fcf4a }
 
-:root { color-scheme: dark; --font-size: 14px; --font-heading: "Iowan Old Style", Palatino, Georgia, serif; }
-body, .darkroom { margin: 0; background: #0b0f0d; }
+:root {
+  color-scheme: dark;
+  --font-size: 14px;
+  --font-heading: "Iowan Old Style", Palatino, Georgia, serif;
+  --bench: #0b0f0d;
+  --line: #222b26;
+  --lamp: #ffdfa2;
+}
+
+html, body, .darkroom { margin: 0; background: var(--bench); }
 canvas { display: block; width: 100%; }
 
-.dish { position: relative; width: min(100%, 100dvh - 5.5rem); margin-inline: auto; }
-.dish canvas { aspect-ratio: 1; touch-action: none; cursor: crosshair; }
+/* The dish is in the middle, with a shelf on either side. */
+.darkroom {
+  display: grid;
+  grid-template: "title easel right" auto "left easel right" 1fr / 17rem minmax(0, 1fr) 18rem;
+  gap: 1rem 1.5rem;
+  box-sizing: border-box;
+  min-height: 100dvh;
+  max-width: 120rem;
+  margin-inline: auto;
+  padding: 1rem 1.5rem;
+}
+
+.darkroom > header { grid-area: title; }
+.darkroom > header h1 { margin: 0 0 0.4rem; font-size: 1.9rem; font-weight: 400; font-style: italic; line-height: 1.1; color: #cfeaa8; }
+.darkroom > header p { margin: 0; color: var(--muted-foreground); }
+
+.shelf { display: flex; flex-direction: column; gap: 1rem; }
+.shelf.left { grid-area: left; }
+.shelf.right { grid-area: right; }
+.shelf section { display: grid; gap: 0.6rem; padding-top: 0.7rem; border-top: 1px solid var(--line); }
+.shelf h2 { margin: 0; font-size: 1.15rem; font-weight: 400; }
+.shelf p { margin: 0; }
+.shelf canvas { border-radius: 4px; }
+
+.beside { display: grid; grid-template-columns: 10rem 1fr; gap: 0.6rem; align-items: center; }
+.actions { display: grid; gap: 0.2rem; }
+.actions button { justify-content: start; }
+
+.easel { grid-area: easel; display: grid; gap: 0.6rem; align-content: center; justify-items: center; }
+.dish { position: relative; width: min(100%, max(100dvh - 8.5rem, 18rem)); }
 .dish .alert { position: absolute; inset: 45% 15% auto; }
+.tools { justify-content: center; }
+.brush { display: flex; align-items: center; gap: 0.5rem; }
+.brush input { width: 6rem; }
+.caption { min-height: 1.5em; margin: 0; text-align: center; color: var(--muted-foreground); }
+
+.surface { position: relative; }
+.surface canvas { aspect-ratio: 1; touch-action: none; cursor: crosshair; }
+.surface svg { position: absolute; inset: 0; width: 100%; height: 100%; pointer-events: none; }
+.surface circle { fill: none; vector-effect: non-scaling-stroke; }
+.surface .reach { stroke: var(--lamp); opacity: 0.7; }
+
+@media (max-width: 62rem) {
+  .darkroom { grid-template: "title title" "easel easel" "left right" / 1fr 1fr; }
+}
+
+@media (max-width: 40rem) {
+  .darkroom { grid-template: "title" "easel" "left" "right" / minmax(0, 1fr); padding: 1rem; }
+}

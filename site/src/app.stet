@@ -1,22 +1,17 @@
-// The page.
-import browser
+// The page: the dish in the middle, with the rest of the bench on either side.
 import site
-import ./player
+import ./easel { Easel }
+import ./slide_panel { SlidePanel }
 
 const config = site.Config { wasm: ["site/src/darkroom"] }
 
 view Page() {
   <main class="darkroom dark">
-    <div class="dish">
-      <canvas
-        id="dish"
-        role="img"
-        aria-label="A dish of swimming algae, which gather into a green picture of the slide."
-        on.mount={player.show_dish_on(element)}
-      ></canvas>
-      if player.has_gpu == false {
-        <p class="alert">"This page needs a browser with WebGPU."</p>
-      }
-    </div>
+    <header>
+      <h1>"A Photograph That Swims"</h1>
+      <p>"Each speck is an alga with one eye, looking for light that suits it."</p>
+    </header>
+    <Easel/>
+    <div class="shelf left"><SlidePanel/></div>
   </main>
 }

@@ -1,6 +1,6 @@
 import shading { vec2 }
 import test_tabs { open_tab, wait }
-import ./visit { color_near, is_dark, is_leaf_green, open_page, redraw }
+import ./visit { color_near, drag_across, is_dark, is_lamplit, is_leaf_green, open_page, redraw }
 
 with test_tabs
 
@@ -24,4 +24,35 @@ test "a browser with no GPU is told so" {
   tab = open_tab("/")
   wait(100ms)
   expect tab.is_visible("This page needs a browser with WebGPU.")
+}
+
+test "a line that's drawn on the dish shows on the slide, and the cells gather on it" {
+  set_time_limit(120s)
+  tab = open_page()
+  tab.click("Blank")
+  tab.type("Brush", "6")
+  drag_across(tab, "#dish", vec2(110, 50), vec2(150, 70))
+  wait(4s)
+  redraw(tab)
+  (on_line, mirrored) = (vec2(130, 60), vec2(60, 130))
+  expect is_lamplit(color_near(tab, "#slide", on_line))
+  expect is_dark(color_near(tab, "#slide", mirrored))
+  expect is_leaf_green(color_near(tab, "#dish", on_line))
+  expect is_dark(color_near(tab, "#dish", mirrored))
+}
+
+test "the slide can be inverted and sooted, and Undo takes back a whole stroke" {
+  set_time_limit(120s)
+  tab = open_page()
+  tab.click("Invert")
+  tab.click("Soot")
+  tab.type("Brush", "8")
+  drag_across(tab, "#slide", open_water, open_water + vec2(0, 20))
+  redraw(tab)
+  expect is_dark(color_near(tab, "#slide", open_water))
+  tab.click("Undo")
+  redraw(tab)
+  expect is_lamplit(color_near(tab, "#slide", open_water))
+  tab.click("Undo")
+  expect tab.is_disabled("Undo")
 }

@@ -4,17 +4,20 @@ import gpu
 import graphics
 import ./darkroom { Darkroom }
 import ./dish_picture
-import ./lamp { Lamp }
-import ./plates
+import ./lamp
 import ./scene { Scene }
+import ./slide_picture
+import ./studio
 
 // A slow machine runs the world slowly, and doesn't fall ever further behind.
 const most_ticks_per_frame = 3.0
 
-pub var has_gpu: Bool? = none
-var dish_canvas: HTMLCanvasElement? = none
+pub type Picture = dish | slide
 
-pub fn show_dish_on(canvas: HTMLCanvasElement) { @dish_canvas = canvas }
+pub var has_gpu: Bool? = none
+var canvases = Map<Picture, HTMLCanvasElement>()
+
+pub fn show(picture: Picture, canvas: HTMLCanvasElement) { @canvases[picture] = canvas }
 
 // A browser may take its GPU away, as after a long sleep, and then have none for a while.
 task find_gpu {
@@ -31,7 +34,7 @@ task find_gpu {
 
 task play {
   // The world isn't on the GPU, so it outlasts the loss of one.
-  var room = darkroom.open(1, plates.fern())
+  var room = darkroom.open(1, studio.slide)
   loop {
     await until @has_gpu == true
     await play_until_gpu_is_lost(edit room)
@@ -48,25 +51,22 @@ fn play_until_gpu_is_lost(edit room: Darkroom) {
     ticks = min((now - last_frame) / 1000 * lamp.ticks_per_second, most_ticks_per_frame)
     last_frame = now
     ticks_due += ticks
-    if ticks_due >= 1 { advance(edit room, edit world, ticks_due.to_int_clamped()) }
+    if ticks_due >= 1 {
+      world.update(studio.advance(edit room, ticks_due.to_int_clamped()))
+    }
 
     ticks_due -= ticks_due.floor()
     world.time += F32(ticks) / lamp.ticks_per_second
     world.ahead = F32(ticks_due)
-    draw(world)
+    world.show_slide(studio.slide, studio.slide_version)
+    for picture, canvas in @canvases { draw(picture, canvas, world) }
   }
 }
 
-fn advance(edit room: Darkroom, edit world: Scene, ticks: Int) {
-  for _ in 0..ticks { room.tick(Lamp {}) }
-  world.update(room.snapshot())
-}
-
-fn draw(world: Scene) {
-  if fitted(@dish_canvas) is some(canvas) { dish_picture.draw(canvas, world) }
-}
-
-fn fitted(canvas: HTMLCanvasElement?) -> HTMLCanvasElement? {
-  graphics.resize_to_display(try canvas)
-  canvas
+fn draw(picture: Picture, canvas: HTMLCanvasElement, world: Scene) {
+  graphics.resize_to_display(canvas)
+  match picture {
+    :dish => dish_picture.draw(canvas, world)
+    :slide => slide_picture.draw(canvas, world)
+  }
 }

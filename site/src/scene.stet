@@ -3,6 +3,7 @@ import gpu
 import graphics { Fragment, RenderPass, Texture }
 import shading { Quad, Rgb, Rgba, Vec2, gray, mix, rgb, smoothstep, vec2 }
 import ./mind
+import ./slide { Slide }
 import ./snapshot { Snapshot, Speck, words_per_swimmer }
 import ./spots
 
@@ -14,6 +15,8 @@ pub const dark_water = rgb(0.001, 0.004, 0.006)
 pub type Scene {
   words: gpu.Buffer<u32>,
   pub readonly floor: Texture,
+  pub readonly slide: Texture,
+  slide_version: Int? = none,
   pub readonly glare: F32 = 1,
   pub time: F32 = 0,
   pub ahead: F32 = 0,
@@ -23,19 +26,31 @@ pub fn Scene.new() -> Scene {
   Scene {
     words: gpu.Buffer.of(List<u32>()),
     floor: graphics.create_writable_texture(spots.across, spots.across),
+    slide: graphics.create_writable_texture(spots.across, spots.across),
   }
 }
 
 pub fn Scene.update(edit self, latest: Snapshot) {
   @words = gpu.Buffer.of(latest.swimmers)
-  floor = gpu.Buffer.of(latest.floor)
-  @floor.fill((column, row) => gray(floor.items()[row * spots.across + column]).opaque())
+  fill_with_levels(@floor, latest.floor)
 
   // The cells get all of the flicker, but the screen follows it slowly, so that it never flashes.
   @glare = mix(@glare, latest.power, 0.04)
 }
 
-pub fn Scene.swimmer_count(self) -> Size { @words.size / words_per_swimmer }
+pub fn Scene.show_slide(edit self, latest: Slide, version: Int) {
+  if @slide_version == version { return }
+
+  fill_with_levels(@slide, latest.clarity.map(level => F32(level) / 255))
+  @slide_version = version
+}
+
+fn fill_with_levels(texture: Texture, levels: [F32]) {
+  buffer = gpu.Buffer.of(levels)
+  texture.fill((column, row) => gray(buffer.items()[row * spots.across + column]).opaque())
+}
+
+fn Scene.swimmer_count(self) -> Size { @words.size / words_per_swimmer }
 
 // Draws the swimmers from the deepest up. `place` leaves one out by returning none, and `color` is
 // given a point in its quad, from (-1, -1) to (1, 1).

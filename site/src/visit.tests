@@ -43,3 +43,13 @@ pub fn color_near(tab: BrowserTab, canvas: Str, place: Vec2) -> Rgb {
 pub fn is_leaf_green(color: Rgb) -> Bool { color.g > 130 and color.g > max(color.r, color.b) + 30 }
 
 pub fn is_dark(color: Rgb) -> Bool { max(color.r, max(color.g, color.b)) < 90 }
+
+pub fn drag_across(tab: BrowserTab, canvas: Str, from: Vec2, to: Vec2) {
+  (start, end) = (pixel_of(tab, canvas, from), pixel_of(tab, canvas, to))
+  tab.point_at(css(canvas), F64(start.x), F64(start.y))
+  tab.pointer_down()
+  tab.point_at(css(canvas), F64(end.x), F64(end.y))
+  tab.pointer_up()
+}
+
+pub fn is_lamplit(color: Rgb) -> Bool { color.r > 140 and color.r > color.g > color.b }

@@ -1,0 +1,74 @@
+// The dish with the tools under it, and the surface that both it and the slide are drawn on.
+import browser
+import icons { Icon }
+import ./hand { Tool }
+import ./player { Picture }
+
+pub view Easel() {
+  <section class="easel" aria-label="Dish">
+    <div class="dish">
+      <Surface
+        picture={:dish}
+        label="A dish of swimming algae, which gather into a green picture of the slide."
+      />
+      if player.has_gpu == false {
+        <p class="alert">"This page needs a browser with WebGPU."</p>
+      }
+    </div>
+    <Tools/>
+    <p class="caption" role="status">{hand.tool.hint}</p>
+  </section>
+}
+
+// A picture of the whole dish, which the hand can work on.
+pub view Surface(picture: Picture, label: Str) {
+  <div class="surface">
+    <canvas
+      id={picture.name}
+      role="img"
+      aria-label={label}
+      on.mount={player.show(picture, element)}
+      on.pointerdown={hand.press(event)}
+      on.pointermove={hand.move(event)}
+      on.pointerup={hand.release(event)}
+      on.pointercancel={hand.release(event)}
+      on.pointerleave={hand.leave()}
+    ></canvas>
+    <svg viewBox="-4 -4 200 200" aria-hidden="true">
+      if hand.place is some(at) {
+        <circle class="reach" cx={F64(at.x)} cy={F64(at.y)} r={hand.brush_radius}/>
+      }
+    </svg>
+  </div>
+}
+
+view Tools() {
+  <div class="row tools">
+    <div class="segmented" role="group" aria-label="Tool">
+      for tool in Tool.all {
+        <button aria-pressed={hand.tool == tool} on.click={hand.pick_up(tool)}>
+          <ToolIcon tool={tool}/>
+          {tool.label}
+        </button>
+      }
+    </div>
+    <label class="brush">
+      "Brush"
+      <input
+        type="range"
+        min="1"
+        max="12"
+        step="0.5"
+        value={hand.brush_radius}
+        on.input={hand.resize_brush(value)}
+      />
+    </label>
+  </div>
+}
+
+view ToolIcon(tool: Tool) {
+  match tool {
+    :wipe => <Icon name={icons.brush}/>
+    :soot => <Icon name={icons.flame}/>
+  }
+}

@@ -1,0 +1,58 @@
+// The artist's hand: the tool that it holds, and what that does as it's moved over the dish.
+import shading { Vec2, vec2 }
+import ./dish_picture { camera }
+import ./studio
+
+pub table Tool | label: Str | hint: Str {
+  wipe         | "Wipe"     | "Draw on the dish to wipe soot off the slide, and let the light through."
+  soot         | "Soot"     | "Draw on the dish to put soot back, and leave the cells there in the dark."
+}
+
+pub var tool = Tool.wipe
+pub var brush_radius = 3.0
+
+// Where the pointer is, while it's over the dish or the slide.
+pub var place: Vec2? = none
+
+// The pointer that's down. A second finger is ignored, or a line would be drawn between the two.
+var pressing: Int? = none
+
+pub fn pick_up(chosen: Tool) { @tool = chosen }
+
+pub fn resize_brush(radius: F64) { @brush_radius = radius }
+
+pub fn press(event: PointerEvent) {
+  if event.button != 0 or @pressing is not none { return }
+
+  at = place_of(event)
+  (@pressing, @place) = (event.id, at)
+  studio.begin_drawing()
+  drag(at, at)
+}
+
+pub fn move(event: PointerEvent) {
+  if @pressing is some(id) and id != event.id { return }
+
+  to = place_of(event)
+  if @pressing is not none { drag(@place else to, to) }
+  @place = to
+}
+
+pub fn release(event: PointerEvent) {
+  if @pressing == event.id { @pressing = none }
+}
+
+pub fn leave() {
+  if @pressing is none { @place = none }
+}
+
+fn drag(from: Vec2, to: Vec2) {
+  match @tool {
+    :wipe => studio.stroke(from, to, F32(@brush_radius), 1)
+    :soot => studio.stroke(from, to, F32(@brush_radius), 0)
+  }
+}
+
+fn place_of(event: PointerEvent) -> Vec2 {
+  camera.top_left + vec2(F32(event.x), F32(event.y)) / F32(max(event.width, 1.0)) * camera.size
+}

@@ -1,0 +1,24 @@
+import icons { Icon }
+import ./easel { Surface }
+import ./slide { Slide }
+import ./studio
+
+pub view SlidePanel() {
+  <section aria-labelledby="slide-title">
+    <h2 id="slide-title">"Slide"</h2>
+    <div class="beside">
+      <Surface picture={:slide} label="The slide of smoked glass that the lamp shines through."/>
+      <div class="actions">
+        <button class="ghost small" on.click={studio.change_slide(Slide.smoked())}>
+          <Icon name={icons.square}/>"Blank"
+        </button>
+        <button class="ghost small" on.click={studio.change_slide(studio.slide.inverted())}>
+          <Icon name={icons.contrast}/>"Invert"
+        </button>
+        <button class="ghost small" disabled={not studio.can_undo} on.click={studio.undo_drawing()}>
+          <Icon name={icons.undo_2}/>"Undo"
+        </button>
+      </div>
+    </div>
+  </section>
+}

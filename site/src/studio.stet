@@ -1,0 +1,47 @@
+// What's on the artist's bench, and all that can be done with it.
+import shading { Vec2 }
+import extra/undo
+import ./darkroom { Darkroom }
+import ./lamp { Lamp }
+import ./plates
+import ./slide { Slide }
+import ./snapshot { Snapshot }
+
+pub var slide = plates.fern()
+
+// This counts the changes to the slide, so that its picture is only made again when it has to be.
+pub var slide_version = 0
+
+var history = undo.History<Slide>.new(max_steps: 50)
+pub live can_undo = @history.can_undo()
+
+var projected_version = 0
+
+pub fn advance(edit room: Darkroom, ticks: Int) -> Snapshot {
+  if @projected_version != @slide_version {
+    room.load(@slide)
+    @projected_version = @slide_version
+  }
+
+  for _ in 0..ticks { room.tick(Lamp {}) }
+  room.snapshot()
+}
+
+// All of the strokes from here to the next call are undone together.
+pub fn begin_drawing() { @history.record(@slide) }
+
+pub fn stroke(from: Vec2, to: Vec2, radius: F32, clarity: F32) {
+  @slide.stroke(from, to, radius, clarity: clarity)
+  @slide_version += 1
+}
+
+pub fn change_slide(take next: Slide) {
+  begin_drawing()
+  @slide = next
+  @slide_version += 1
+}
+
+pub fn undo_drawing() {
+  @history.undo(edit @slide)
+  @slide_version += 1
+}
