@@ -33,13 +33,19 @@ canvas { display: block; width: 100%; }
 .shelf.left { grid-area: left; }
 .shelf.right { grid-area: right; }
 .shelf section { display: grid; gap: 0.6rem; padding-top: 0.7rem; border-top: 1px solid var(--line); }
-.shelf h2 { margin: 0; font-size: 1.15rem; font-weight: 400; }
+.shelf h2 { margin: 0; font-family: var(--font-heading); font-size: 1.15rem; font-weight: 400; }
 .shelf p { margin: 0; }
 .shelf canvas { border-radius: 4px; }
 
 .beside { display: grid; grid-template-columns: 10rem 1fr; gap: 0.6rem; align-items: center; }
 .actions { display: grid; gap: 0.2rem; }
 .actions button { justify-content: start; }
+
+.note { min-height: 3em; color: var(--muted-foreground); }
+.dial { display: grid; grid-template-columns: 1fr auto; }
+.dial span { color: var(--lamp); font-variant-numeric: tabular-nums; }
+.dial input { grid-column: span 2; width: 100%; }
+.rhythm { display: block; width: 100%; border-radius: 4px; background: #14140f; fill: var(--lamp); fill-opacity: 0.75; }
 
 .easel { grid-area: easel; display: grid; gap: 0.6rem; align-content: center; justify-items: center; }
 .dish { position: relative; width: min(100%, max(100dvh - 8.5rem, 18rem)); }

@@ -1,6 +1,7 @@
 // The page: the dish in the middle, with the rest of the bench on either side.
 import site
 import ./easel { Easel }
+import ./lamp_panel { LampPanel }
 import ./slide_panel { SlidePanel }
 
 const config = site.Config { wasm: ["site/src/darkroom"] }
@@ -12,6 +13,6 @@ view Page() {
       <p>"Each speck is an alga with one eye, looking for light that suits it."</p>
     </header>
     <Easel/>
-    <div class="shelf left"><SlidePanel/></div>
+    <div class="shelf left"><SlidePanel/><LampPanel/></div>
   </main>
 }

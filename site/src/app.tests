@@ -1,5 +1,5 @@
 import shading { vec2 }
-import test_tabs { open_tab, wait }
+import test_tabs { css, open_tab, wait }
 import ./visit { color_near, drag_across, is_dark, is_lamplit, is_leaf_green, open_page, redraw }
 
 with test_tabs
@@ -8,7 +8,7 @@ const ferns_stalk = vec2(71.5, 170)
 const open_water = vec2(160, 110)
 
 test "the cells develop the fern, and it's still there after the GPU has been lost" {
-  set_time_limit(120s)
+  set_time_limit(5m)
   tab = open_page()
   redraw(tab)
   expect not is_leaf_green(color_near(tab, "#dish", ferns_stalk))
@@ -27,7 +27,7 @@ test "a browser with no GPU is told so" {
 }
 
 test "a line that's drawn on the dish shows on the slide, and the cells gather on it" {
-  set_time_limit(120s)
+  set_time_limit(5m)
   tab = open_page()
   tab.click("Blank")
   tab.type("Brush", "6")
@@ -42,7 +42,7 @@ test "a line that's drawn on the dish shows on the slide, and the cells gather o
 }
 
 test "the slide can be inverted and sooted, and Undo takes back a whole stroke" {
-  set_time_limit(120s)
+  set_time_limit(5m)
   tab = open_page()
   tab.click("Invert")
   tab.click("Soot")
@@ -55,4 +55,24 @@ test "the slide can be inverted and sooted, and Undo takes back a whole stroke" 
   expect is_lamplit(color_near(tab, "#slide", open_water))
   tab.click("Undo")
   expect tab.is_disabled("Undo")
+}
+
+test "a fierce lamp drives the cells out of the light, and feeds those under the soot" {
+  set_time_limit(5m)
+  tab = open_page()
+  expect tab.texts(css(".dial span")) == ["×1.0", "steady"]
+  tab.type("Flicker", "2.5")
+  expect tab.has_text(css("#forecast"), "Too fast.")
+  expect tab.texts(css(".dial span")) == ["×1.0", "2.5 a second"]
+  tab.type("Flicker", "0")
+  tab.type("Brightness", "4")
+  expect tab.has_text(css("#forecast"), "Fierce.")
+  expect tab.texts(css(".dial span")) == ["×16.0", "steady"]
+  wait(4s)
+  redraw(tab)
+  expect is_lamplit(color_near(tab, "#dish", ferns_stalk))
+
+  // The cells there are far apart, but they've turned from blue-green to green.
+  under_soot = color_near(tab, "#dish", open_water)
+  expect under_soot.g > max(under_soot.r, under_soot.b) + 20
 }

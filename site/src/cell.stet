@@ -96,12 +96,12 @@ fn Cell.glance(edit self) -> F32 {
   @facing.sideways * sharpest_turn * F32(stroke.bend) / 100
 }
 
-// Starts the next quarter of a roll, and spreads a turn over it. A cell rolls about twice a second,
-// though not quite evenly.
+// Starts the next quarter of a roll, and spreads a turn over it. A roll takes about 0.4 seconds,
+// though no two are quite alike.
 fn Cell.roll(edit self, turn: F32, edit rng: Rng) {
   (delay, knock) = rng.float32_pair()
   @facing = @facing.next
-  @glance_in = 3 + (delay * 3).to_int_clamped(0, 2)
+  @glance_in = 2 + (delay * 3).to_int_clamped(0, 2)
   @veer = direction((turn + (knock * 2 - 1) * jostle) / F32(@glance_in))
   @heading = @heading.normalize_or_zero()
 }

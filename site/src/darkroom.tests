@@ -28,8 +28,8 @@ test "a steady lamp develops the slide, fast flicker blurs it, and it comes back
   expect 23 <= room.percent_on_bars() <= 27
   room.expose(Lamp {}, 8)
   expect room.percent_on_bars() > 90
-  room.expose(Lamp { hertz: 3.5 }, 8)
-  expect room.percent_on_bars() < 65
+  room.expose(Lamp { hertz: 3 }, 8)
+  expect room.percent_on_bars() < 45
   room.expose(Lamp {}, 8)
   expect room.percent_on_bars() > 90
 }

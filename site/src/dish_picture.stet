@@ -1,4 +1,4 @@
-// The dish from above. The room is dark, so the cells shine with the light that they catch.
+// The dish from above. The room is dark, and the cells glow with the light that they've stored.
 import browser
 import graphics { Fragment, Frame, RenderPass, Texture }
 import shading {
@@ -12,6 +12,8 @@ pub const camera = Camera2d { top_left: vec2(-4, -4), size: vec2(200, 200) }
 
 // This matches the page's background.
 const bench = shading.srgb(0x0b0f0d)
+
+const through_algae = rgb(0.45, 0.7, 0.1)
 
 pub fn draw(canvas: HTMLCanvasElement, world: Scene) {
   var frame = Frame.new(canvas)
@@ -36,9 +38,10 @@ pub fn draw(canvas: HTMLCanvasElement, world: Scene) {
 
 // The paper on the floor shows whatever light the cells have let by.
 pub fn floor_color(world: Scene, place: Vec2) -> Rgb {
-  light = max(world.floor.sample(place / spots.across).r * world.glare.sqrt() - 0.04, 0)
+  light = max(world.floor.sample(place / spots.across).r - 0.045, 0) * world.glare.sqrt()
   ripple = noise(place * 0.07 + world.time * 0.15) + noise(place * 0.11 - world.time * 0.2)
-  dark_water * (0.5 + ripple * 0.6) + lamp_color * (light * light / (light + 0.25) * 0.55)
+  tint = through_algae.mix(lamp_color, smoothstep(0.3, 1, light))
+  dark_water * (0.5 + ripple * 0.6) + tint * (light * light / (light + 0.6) * 0.45)
 }
 
 fn draw_specks(edit pass: RenderPass, world: Scene) {

@@ -27,9 +27,12 @@ pub fn Lamp.beat_after(self, beat: F32) -> F32 {
   if 0 < beat < 0.95 { beat + 0.05 } else { 0 }
 }
 
-// The brightness as a multiple of the usual one. A beat swells as much as it dips, so flicker
-// changes when the light comes, and not how much of it there is.
-pub fn Lamp.power(self, beat: F32) -> F32 { F32(2.0.pow(@stops)) * (1 + 0.9 * (beat * tau).sin()) }
+// As a multiple of the usual one.
+pub fn Lamp.brightness(self) -> F32 { F32(2.0.pow(@stops)) }
+
+// The brightness at one moment. A beat swells as much as it dips, so flicker changes when the light
+// comes, and not how much of it there is.
+pub fn Lamp.power(self, beat: F32) -> F32 { @brightness() * (1 + 0.9 * (beat * tau).sin()) }
 
 // The part of the lamp's light that reaches each spot.
 pub fn project(slide: Slide) -> List<F32> {

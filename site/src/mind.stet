@@ -69,10 +69,9 @@ pub fn Mind.steer(self) -> Stroke {
   spec is_plain = max(this_side, other_side) >= 2 * min(this_side, other_side) + 10
   claim if is_plain and not (hungry_below <= @energy <= overexposed_above) { result.bend != 0 }
 
-  Stroke {
-    bend: contrast(@readings[0], @readings[2]) * @appetite() / 100,
-    effort: max(@restlessness(), @alarm()),
-  }
+  // A cell that bolts swims hard, and nearly straight.
+  (bend, alarm) = (contrast(@readings[0], @readings[2]) * @appetite() / 100, @alarm())
+  Stroke { bend: bend * (120 - alarm) / 120, effort: max(@restlessness(), alarm) }
 }
 
 // How much brighter `a` looks than `b`, from -100 to 100. Like an eye, this goes by their ratio.
@@ -99,18 +98,17 @@ fn Mind.restlessness(self) -> Percent {
   }
 }
 
-// A cell compares each roll with the one before. Crossing an edge, or a slow fade, makes it all
-// brighter or all darker. Fast flicker makes it both at once, and the cell bolts.
+// Beside an edge, the light seems to swing back and forth between the two sideways glances, but not
+// between those up and down. If it swings in both, the lamp is flickering, and the cell bolts.
 pub fn Mind.alarm(self) -> Percent {
-  var brighter = 0, darker = 0, total = nourishing
-  for age in 0..readings_per_roll {
-    (now, before) = (@readings[age], @readings[age + readings_per_roll])
-    brighter += max(now - before, 0)
-    darker += max(before - now, 0)
-    total += now + before
-  }
+  [a, b, c, d, e, f, g, h] = @readings
+  (6 * min(swing(a, c, e, g), swing(b, d, f, h)) - 145).clamp(0, 100)
+}
 
-  (1800 * min(brighter, darker) / total - 180).clamp(0, 100)
+// How far four readings double back on themselves, as a percentage of their sum. It's 0 for a fade.
+fn swing(a: Light, b: Light, c: Light, d: Light) -> Int {
+  detour = (a - b).abs() + (b - c).abs() + (c - d).abs() - (a - d).abs()
+  100 * detour / (a + b + c + d + nourishing)
 }
 
 // Whatever two cells have lived through, once they've had the same eight readings and have the same

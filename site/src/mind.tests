@@ -35,9 +35,11 @@ test "a hungry cell rests in the light, and an overexposed one in the shade" {
   expect having_seen([20_000; memory], full_energy).steer().effort >= 50
 }
 
-test "a flicker alarms a content cell, but a slow fade doesn't" {
-  flicker = having_seen([4000, 200, 3800, 100, 300, 4000, 200, 3900], content_energy)
+test "a flicker alarms a content cell, but a slow fade or an edge doesn't" {
+  flicker = having_seen([4000, 2000, 200, 300, 3800, 3500, 400, 100], content_energy)
   fade = having_seen([4000, 3800, 3600, 3400, 3200, 3000, 2800, 2600], content_energy)
+  edge = having_seen([4000, 4000, 200, 3300, 4000, 4000, 200, 3300], content_energy)
+  expect edge.alarm() == 0
   expect flicker.steer().effort == 100
   expect fade.alarm() == 0 and fade.steer().effort < 20
 }

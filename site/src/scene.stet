@@ -93,8 +93,12 @@ pub fn pigment(energy: F32) -> Rgb {
     .mix(rgb(0.95, 0.42, 0.04), smoothstep(overexposed - 0.02, overexposed + 0.06, energy))
 }
 
-// How brightly a cell shines with the light that it catches.
+// A cell glows mostly with the energy that it has stored. If it were lit by the slide alone, the
+// picture would look sharp wherever the cells had swum.
 pub fn Scene.shine_of(self, speck: Speck) -> F32 {
   light = max(speck.light * @glare, 0)
-  0.02 + speck.quirk * speck.quirk * 0.05 + 1.7 * light / (light + 0.9)
+  0.025
+    + speck.quirk * speck.quirk * 0.05
+    + smoothstep(0.02, 0.6, speck.energy) * 0.8
+    + 0.25 * light / (light + 0.9)
 }

@@ -28,7 +28,7 @@ pub fn Speck.of(swimmer: Cell, lamplight: F32) -> Speck {
     at: swimmer.at,
     heading: swimmer.heading,
     speed: swimmer.speed,
-    roll: shading.fract((F32(Int(swimmer.facing)) - min(F32(swimmer.glance_in) / 4, 1)) / 4),
+    roll: shading.fract((F32(Int(swimmer.facing)) - min(F32(swimmer.glance_in) / 3, 1)) / 4),
     energy: F32(swimmer.mind.energy) / mind.full_energy,
     light: F32(swimmer.absorbed) * light.absorbed_divisor / lamplight,
     depth: F32(swimmer.depth) / cell.floor_depth,

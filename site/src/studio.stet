@@ -7,6 +7,7 @@ import ./plates
 import ./slide { Slide }
 import ./snapshot { Snapshot }
 
+pub var setting = Lamp {}
 pub var slide = plates.fern()
 
 // This counts the changes to the slide, so that its picture is only made again when it has to be.
@@ -23,9 +24,11 @@ pub fn advance(edit room: Darkroom, ticks: Int) -> Snapshot {
     @projected_version = @slide_version
   }
 
-  for _ in 0..ticks { room.tick(Lamp {}) }
+  for _ in 0..ticks { room.tick(@setting) }
   room.snapshot()
 }
+
+pub fn set_lamp(next: Lamp) { @setting = next }
 
 // All of the strokes from here to the next call are undone together.
 pub fn begin_drawing() { @history.record(@slide) }
