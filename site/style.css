@@ -47,6 +47,16 @@ canvas { display: block; width: 100%; }
 .dial input { grid-column: span 2; width: 100%; }
 .rhythm { display: block; width: 100%; border-radius: 4px; background: #14140f; fill: var(--lamp); fill-opacity: 0.75; }
 
+#print { aspect-ratio: 1; border-radius: 1px; }
+.hungry { --tone: #1f8f88; }
+.content { --tone: #6fcb4a; }
+.overexposed { --tone: #f2b544; }
+.settled { --tone: #efe6cf; }
+.census { display: flex; height: 6px; overflow: hidden; border-radius: 3px; }
+.census div { background: var(--tone); }
+.sum { display: grid; grid-template-columns: 1fr auto 1fr auto 1fr; text-align: center; color: var(--muted-foreground); }
+.sum b { display: block; color: var(--foreground); font-variant-numeric: tabular-nums; }
+
 .easel { grid-area: easel; display: grid; gap: 0.6rem; align-content: center; justify-items: center; }
 .dish { position: relative; width: min(100%, max(100dvh - 8.5rem, 18rem)); }
 .dish .alert { position: absolute; inset: 45% 15% auto; }

@@ -2,6 +2,7 @@
 import site
 import ./easel { Easel }
 import ./lamp_panel { LampPanel }
+import ./print_panel { PrintPanel }
 import ./slide_panel { SlidePanel }
 
 const config = site.Config { wasm: ["site/src/darkroom"] }
@@ -14,5 +15,6 @@ view Page() {
     </header>
     <Easel/>
     <div class="shelf left"><SlidePanel/><LampPanel/></div>
+    <div class="shelf right"><PrintPanel/></div>
   </main>
 }

@@ -1,6 +1,9 @@
 import shading { vec2 }
-import test_tabs { css, open_tab, wait }
-import ./visit { color_near, drag_across, is_dark, is_lamplit, is_leaf_green, open_page, redraw }
+import test_tabs { BrowserTab, css, open_tab, wait }
+import ./visit {
+  color_near, drag_across, is_dark, is_lamplit, is_leaf_green, is_paper, is_printed, open_page,
+  redraw, redraw_on_new_gpu,
+}
 
 with test_tabs
 
@@ -13,9 +16,7 @@ test "the cells develop the fern, and it's still there after the GPU has been lo
   redraw(tab)
   expect not is_leaf_green(color_near(tab, "#dish", ferns_stalk))
   wait(6s)
-  tab.lose_gpu(missing_for: 1s)
-  wait(3s)
-  redraw(tab)
+  redraw_on_new_gpu(tab)
   expect is_leaf_green(color_near(tab, "#dish", ferns_stalk))
   expect is_dark(color_near(tab, "#dish", open_water))
 }
@@ -75,4 +76,23 @@ test "a fierce lamp drives the cells out of the light, and feeds those under the
   // The cells there are far apart, but they've turned from blue-green to green.
   under_soot = color_near(tab, "#dish", open_water)
   expect under_soot.g > max(under_soot.r, under_soot.b) + 20
+}
+
+fn figures(tab: BrowserTab) -> List<Int> {
+  tab.texts(css(".sum b")).filter_map(text => text.replace(",", "").to_int())
+}
+
+test "settled cells make a print, which outlasts the slide and the GPU" {
+  set_time_limit(5m)
+  tab = open_page()
+  expect tab.texts(css(".sum span")) == ["48,000 swimming", "0 settled", "48,000 poured in"]
+  wait(6s)
+  tab.click("Settle")
+  tab.click("Blank")
+  wait(6s)
+  redraw_on_new_gpu(tab)
+  expect is_printed(color_near(tab, "#print", ferns_stalk))
+  expect is_paper(color_near(tab, "#print", open_water))
+  [swimming, settled, poured] = figures(tab) else panic("there are three figures")
+  expect settled > 5000 and swimming + settled == 48_000 and poured == 48_000
 }

@@ -13,7 +13,8 @@ pub type Depth = Int where 0 <= it <= floor_depth
 const top_speed: F32 = 0.42
 const top_dive = 30
 
-const sinking_speed = 9
+// Some cells sink faster than others, so a print comes up gradually.
+const slowest_sinking = 7
 
 // The sharpest turn that one glance can cause, in radians.
 const sharpest_turn: F32 = 1
@@ -73,7 +74,7 @@ pub fn Cell.has_landed(self) -> Bool { @is_sinking and @depth == floor_depth }
 // Lives for one tick on the light that has just fallen.
 pub fn Cell.live(edit self, edit rng: Rng) {
   if @is_sinking {
-    (@speed, @depth) = (0, min(@depth + sinking_speed, floor_depth))
+    (@speed, @depth) = (0, min(@depth + slowest_sinking + @id.floor_mod(16), floor_depth))
     return
   }
 

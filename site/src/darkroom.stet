@@ -3,10 +3,13 @@
 import ./dish { Dish }
 import ./lamp { Lamp }
 import ./slide { Slide }
-import ./snapshot { Snapshot, Speck }
+import ./snapshot { Census, Snapshot, Speck, pack_place }
 import ./spots
 
 pub const first_pouring = 48_000
+
+// What the artist can do to the dish.
+pub type Order = | settle
 
 pub unique type Darkroom { dish: Dish, image: List<F32>, beat: F32 = 0, power: F32 = 1 }
 
@@ -18,16 +21,29 @@ export fn open(seed: u32, slide: Slide) -> Darkroom {
 
 export fn Darkroom.load(edit self, slide: Slide) { @image = lamp.project(slide) }
 
+export fn Darkroom.obey(edit self, order: Order) {
+  match order {
+    :settle => @dish.let_some_settle()
+  }
+}
+
 export fn Darkroom.tick(edit self, setting: Lamp) {
   @beat = setting.beat_after(@beat)
   @power = setting.power(@beat)
   @dish.step(lamp.light_through(@image, @power))
 }
 
-export fn Darkroom.snapshot(self) -> Snapshot {
+// The caller has already drawn `grains_drawn` of the settled cells.
+export fn Darkroom.snapshot(self, grains_drawn: Size) -> Snapshot {
   lamplight = @power * lamp.usual_light
   var swimmers = List<u32>()
   for swimmer in @dish.swimmers { swimmers.extend(Speck.of(swimmer, lamplight).pack()) }
 
-  Snapshot { swimmers, floor: @dish.floor.map(beam => F32(beam) / lamplight), power: @power }
+  Snapshot {
+    swimmers,
+    new_grains: @dish.settled[grains_drawn..].map(grain => pack_place(grain.at)),
+    floor: @dish.floor.map(beam => F32(beam) / lamplight),
+    power: @power,
+    census: Census.of(@dish),
+  }
 }

@@ -55,3 +55,17 @@ test "in a bright light, overexposed cells lie behind their neighbors" {
 }
 
 fn mean_depth(cells: [Cell]) -> Int { cells.sum(cell => Int(cell.depth)) / cells.size }
+
+test "each grain is handed over once, however often the page asks" {
+  set_time_limit(120s)
+  var room = open(1, bars()), drawn = List<u32>()
+  room.expose(Lamp {}, 8)
+  room.obey(:settle)
+  for _ in 0..5 {
+    room.expose(Lamp {}, 1)
+    drawn.extend(room.snapshot(drawn.size).new_grains)
+  }
+
+  expect drawn.size > 10_000 and drawn == room.snapshot(0).new_grains
+  expect drawn.count(place => is_on_bar(snapshot.unpack_place(place))) > drawn.size * 9 / 10
+}

@@ -13,6 +13,7 @@ pub const camera = Camera2d { top_left: vec2(-4, -4), size: vec2(200, 200) }
 // This matches the page's background.
 const bench = shading.srgb(0x0b0f0d)
 
+const settled_green = rgb(0.022, 0.05, 0.012)
 const through_algae = rgb(0.45, 0.7, 0.1)
 
 pub fn draw(canvas: HTMLCanvasElement, world: Scene) {
@@ -36,12 +37,13 @@ pub fn draw(canvas: HTMLCanvasElement, world: Scene) {
   })
 }
 
-// The paper on the floor shows whatever light the cells have let by.
+// The paper on the floor shows whatever light the cells have let by, and the print so far.
 pub fn floor_color(world: Scene, place: Vec2) -> Rgb {
   light = max(world.floor.sample(place / spots.across).r - 0.045, 0) * world.glare.sqrt()
   ripple = noise(place * 0.07 + world.time * 0.15) + noise(place * 0.11 - world.time * 0.2)
   tint = through_algae.mix(lamp_color, smoothstep(0.3, 1, light))
-  dark_water * (0.5 + ripple * 0.6) + tint * (light * light / (light + 0.6) * 0.45)
+  lit = dark_water * (0.5 + ripple * 0.6) + tint * (light * light / (light + 0.6) * 0.45)
+  lit.mix(settled_green, 1 - exp(-world.grains.sample(place / spots.across, mip_level: 1).r))
 }
 
 fn draw_specks(edit pass: RenderPass, world: Scene) {
@@ -58,6 +60,12 @@ fn draw_specks(edit pass: RenderPass, world: Scene) {
     (speck, point, _) => {
       color =
         pigment(speck.energy) * (world.shine_of(speck) * (1.25 - point.length_squared() * 0.7))
+
+      // A sinking cell turns pale, and fades as it goes down.
+      if speck.is_sinking {
+        return rgb(0.9, 1.3, 0.8).with_alpha(smoothstep(1, 0.3, point.length()) * (1 - speck.depth))
+      }
+
       color.with_alpha(smoothstep(1, 0.5, point.length()) * 0.9)
     },
   )

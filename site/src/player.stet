@@ -5,6 +5,7 @@ import graphics
 import ./darkroom { Darkroom }
 import ./dish_picture
 import ./lamp
+import ./print_picture
 import ./scene { Scene }
 import ./slide_picture
 import ./studio
@@ -12,7 +13,7 @@ import ./studio
 // A slow machine runs the world slowly, and doesn't fall ever further behind.
 const most_ticks_per_frame = 3.0
 
-pub type Picture = dish | slide
+pub type Picture = dish | slide | print
 
 pub var has_gpu: Bool? = none
 var canvases = Map<Picture, HTMLCanvasElement>()
@@ -52,7 +53,7 @@ fn play_until_gpu_is_lost(edit room: Darkroom) {
     last_frame = now
     ticks_due += ticks
     if ticks_due >= 1 {
-      world.update(studio.advance(edit room, ticks_due.to_int_clamped()))
+      world.update(studio.advance(edit room, ticks_due.to_int_clamped(), world.grain_count))
     }
 
     ticks_due -= ticks_due.floor()
@@ -67,6 +68,7 @@ fn draw(picture: Picture, canvas: HTMLCanvasElement, world: Scene) {
   graphics.resize_to_display(canvas)
   match picture {
     :dish => dish_picture.draw(canvas, world)
+    :print => print_picture.draw(canvas, world)
     :slide => slide_picture.draw(canvas, world)
   }
 }

@@ -1,21 +1,25 @@
 // The world as it is on the GPU, which all of the pictures draw from.
 import gpu
-import graphics { Fragment, RenderPass, Texture }
-import shading { Quad, Rgb, Rgba, Vec2, gray, mix, rgb, smoothstep, vec2 }
+import graphics { Fragment, RenderPass, Sampler, Texture }
+import shading { Camera2d, Quad, Rgb, Rgba, Vec2, gray, mix, rgb, smoothstep, vec2 }
 import ./mind
 import ./slide { Slide }
-import ./snapshot { Snapshot, Speck, words_per_swimmer }
+import ./snapshot { Snapshot, Speck, unpack_place, words_per_swimmer }
 import ./spots
 
 pub const lamp_color = rgb(1, 0.74, 0.36)
 pub const dark_water = rgb(0.001, 0.004, 0.006)
 
-// `glare` is how bright the lamp is drawn, and `ahead` is the part of a tick that has passed since
-// the snapshot.
+const grain_pixels = 1536
+
+// `grains` has how thickly the settled cells lie. `glare` is how bright the lamp is drawn, and
+// `ahead` is the part of a tick that has passed since the snapshot.
 pub type Scene {
   words: gpu.Buffer<u32>,
   pub readonly floor: Texture,
   pub readonly slide: Texture,
+  pub readonly grains: Texture,
+  pub readonly grain_count: Size = 0,
   slide_version: Int? = none,
   pub readonly glare: F32 = 1,
   pub time: F32 = 0,
@@ -27,15 +31,34 @@ pub fn Scene.new() -> Scene {
     words: gpu.Buffer.of(List<u32>()),
     floor: graphics.create_writable_texture(spots.across, spots.across),
     slide: graphics.create_writable_texture(spots.across, spots.across),
+    grains: graphics.create_writable_texture(grain_pixels, grain_pixels, sampler: Sampler {
+      repeats: false,
+    }),
   }
 }
 
 pub fn Scene.update(edit self, latest: Snapshot) {
   @words = gpu.Buffer.of(latest.swimmers)
   fill_with_levels(@floor, latest.floor)
+  if not latest.new_grains.is_empty() { @add_grains(latest.new_grains) }
 
   // The cells get all of the flicker, but the screen follows it slowly, so that it never flashes.
   @glare = mix(@glare, latest.power, 0.04)
+}
+
+// A settled cell never moves, so it's drawn just once.
+fn Scene.add_grains(edit self, places: [u32]) {
+  @grains.redraw(none, (edit pass) => {
+    pass.camera = Camera2d { top_left: Vec2.zero(), size: spots.center * 2 }
+    pass.draw_quads(
+      gpu.Buffer.of(places),
+      :add,
+      place => Quad.square(unpack_place(place), 0.3 + shading.random(place) * 0.25),
+      (pixel, _) => gray(0.75).with_alpha(smoothstep(0.5, 0.3, (pixel.uv - 0.5).length())),
+    )
+  })
+
+  @grain_count += places.size
 }
 
 pub fn Scene.show_slide(edit self, latest: Slide, version: Int) {

@@ -2,19 +2,57 @@
 // thousands of records would be slow to copy from Wasm to the page, and on to the GPU.
 import shading { Rgba, Vec2, rgba, vec2 }
 import ./cell { Cell }
+import ./dish { Dish }
 import ./light
 import ./mind
 
 pub const words_per_swimmer = 3
 
-// `floor` is the part of the lamp's light that gets to each spot of the floor.
-pub data Snapshot { swimmers: List<u32>, floor: List<F32>, power: F32 }
+// `floor` is the part of the lamp's light that gets to each spot of the floor. `new_grains` has the
+// packed places of the settled cells that haven't been drawn yet.
+pub data Snapshot {
+  swimmers: List<u32>,
+  new_grains: List<u32>,
+  floor: List<F32>,
+  power: F32,
+  census: Census,
+}
+
+pub data Census {
+  hungry: Size = 0,
+  content: Size = 0,
+  overexposed: Size = 0,
+  settled: Size = 0,
+  poured: Size = 0,
+}
+
+pub fn Census.swimming(self) -> Int { @hungry + @content + @overexposed }
+
+pub fn Census.of(dish: Dish) -> Census {
+  // The figures that the page shows add up too.
+  claim result.swimming() + result.settled == result.poured
+  claim result.settled == dish.settled.size and result.poured == dish.poured
+
+  var census = Census { settled: dish.settled.size, poured: dish.poured }
+  for counted, swimmer in dish.swimmers {
+    invariant census.swimming() == counted
+
+    match swimmer.mind.mood() {
+      :hungry => census.hungry += 1
+      :content => census.content += 1
+      :overexposed => census.overexposed += 1
+    }
+  }
+
+  census
+}
 
 // A swimmer, as a shader sees it. The fields after `speed` run from 0 to 1. `light` is its part of
 // the lamp's, and `quirk` makes each cell look a little different.
 pub data Speck {
   at: Vec2,
   heading: Vec2,
+  is_sinking: Bool,
   speed: F32,
   roll: F32,
   energy: F32,
@@ -27,6 +65,7 @@ pub fn Speck.of(swimmer: Cell, lamplight: F32) -> Speck {
   Speck {
     at: swimmer.at,
     heading: swimmer.heading,
+    is_sinking: swimmer.is_sinking,
     speed: swimmer.speed,
     roll: shading.fract((F32(Int(swimmer.facing)) - min(F32(swimmer.glance_in) / 3, 1)) / 4),
     energy: F32(swimmer.mind.energy) / mind.full_energy,
@@ -37,9 +76,11 @@ pub fn Speck.of(swimmer: Cell, lamplight: F32) -> Speck {
 }
 
 pub fn Speck.pack(self) -> [u32; words_per_swimmer] {
+  // No cell swims as fast as 1, so that speed stands for sinking.
+  speed = if @is_sinking { 1 } else { @speed }
   [
     pack_place(@at),
-    rgba(@heading.x / 2 + 0.5, @heading.y / 2 + 0.5, @speed, @roll).to_bytes(),
+    rgba(@heading.x / 2 + 0.5, @heading.y / 2 + 0.5, speed, @roll).to_bytes(),
     // The square root keeps dim light from being rounded away.
     rgba(@energy, @light.sqrt(), @depth, @quirk).to_bytes(),
   ]
@@ -47,10 +88,12 @@ pub fn Speck.pack(self) -> [u32; words_per_swimmer] {
 
 pub fn Speck.unpack(place: u32, motion_word: u32, state_word: u32) -> Speck {
   (motion, state) = (Rgba.from_bytes(motion_word), Rgba.from_bytes(state_word))
+  is_sinking = motion.b > 0.9
   Speck {
     at: unpack_place(place),
     heading: motion.rg() * 2 - 1,
-    speed: motion.b,
+    is_sinking,
+    speed: if is_sinking { 0 } else { motion.b },
     roll: motion.a,
     energy: state.r,
     light: state.g * state.g,

@@ -1,11 +1,11 @@
 // What's on the artist's bench, and all that can be done with it.
 import shading { Vec2 }
 import extra/undo
-import ./darkroom { Darkroom }
+import ./darkroom { Darkroom, Order }
 import ./lamp { Lamp }
 import ./plates
 import ./slide { Slide }
-import ./snapshot { Snapshot }
+import ./snapshot { Census, Snapshot }
 
 pub var setting = Lamp {}
 pub var slide = plates.fern()
@@ -16,17 +16,27 @@ pub var slide_version = 0
 var history = undo.History<Slide>.new(max_steps: 50)
 pub live can_undo = @history.can_undo()
 
+pub var census = Census {}
+
+// These wait for the next tick.
+var orders = List<Order>()
 var projected_version = 0
 
-pub fn advance(edit room: Darkroom, ticks: Int) -> Snapshot {
+pub fn advance(edit room: Darkroom, ticks: Int, grains_drawn: Size) -> Snapshot {
   if @projected_version != @slide_version {
     room.load(@slide)
     @projected_version = @slide_version
   }
 
+  for next in @orders { room.obey(next) }
+  @orders.clear()
   for _ in 0..ticks { room.tick(@setting) }
-  room.snapshot()
+  latest = room.snapshot(grains_drawn)
+  @census = latest.census
+  latest
 }
+
+pub fn order(next: Order) { @orders.push(next) }
 
 pub fn set_lamp(next: Lamp) { @setting = next }
 

@@ -21,6 +21,15 @@ pub fn redraw(tab: BrowserTab) {
   tab.set_gpu_drawing(false)
 }
 
+// A grain is drawn only as it lands, when drawing is usually off. A new GPU gets them all again.
+pub fn redraw_on_new_gpu(tab: BrowserTab) {
+  tab.lose_gpu(missing_for: 1s)
+  wait(1.9s)
+  tab.set_gpu_drawing(true)
+  wait(400ms)
+  tab.set_gpu_drawing(false)
+}
+
 // Where a place is, in pixels, on a canvas that shows the whole dish.
 fn pixel_of(tab: BrowserTab, canvas: Str, place: Vec2) -> Vec2 {
   camera = dish_picture.camera
@@ -53,3 +62,7 @@ pub fn drag_across(tab: BrowserTab, canvas: Str, from: Vec2, to: Vec2) {
 }
 
 pub fn is_lamplit(color: Rgb) -> Bool { color.r > 140 and color.r > color.g > color.b }
+
+pub fn is_paper(color: Rgb) -> Bool { color.r > 200 and color.g > 200 }
+
+pub fn is_printed(color: Rgb) -> Bool { color.r < 150 and color.g > max(color.r, color.b) + 20 }

@@ -1,0 +1,41 @@
+import browser
+import icons { Icon }
+import ./player
+import ./snapshot { Census }
+import ./studio
+
+pub view PrintPanel() {
+  <section aria-labelledby="print-title">
+    <h2 id="print-title">"Print"</h2>
+    <div class="beside">
+      <canvas
+        id="print"
+        role="img"
+        aria-label="The paper on the floor of the dish, with the cells that have settled on it."
+        on.mount={player.show(:print, element)}
+      ></canvas>
+      <div class="actions">
+        <button class="primary" on.click={studio.order(:settle)}>
+          <Icon name={icons.arrow_down_to_line}/>"Settle"
+        </button>
+      </div>
+    </div>
+    <Count census={studio.census}/>
+  </section>
+}
+
+view Count(census: Census) {
+  <div class="census" aria-hidden="true">
+    <div class="hungry" style.flex-grow={census.hungry}></div>
+    <div class="content" style.flex-grow={census.content}></div>
+    <div class="overexposed" style.flex-grow={census.overexposed}></div>
+    <div class="settled" style.flex-grow={census.settled}></div>
+  </div>
+  <p class="sum">
+    <span><b>{census.swimming().with_commas()}</b>" swimming"</span>
+    "+"
+    <span><b>{census.settled.with_commas()}</b>" settled"</span>
+    "="
+    <span><b>{census.poured.with_commas()}</b>" poured in"</span>
+  </p>
+}

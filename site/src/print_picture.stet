@@ -1,0 +1,36 @@
+// The print, as it looks in daylight: green grains on a sheet of rag paper.
+import browser
+import graphics { Frame }
+import shading { Rgb, Vec2, black, exp, noise, rgb, smoothstep, vec2 }
+import ./dish_picture { camera }
+import ./scene { Scene }
+import ./spots
+
+// How strongly dried chlorophyll absorbs red, green and blue.
+const absorption = rgb(1.55, 0.62, 1.9)
+
+pub fn draw(canvas: HTMLCanvasElement, world: Scene) {
+  Frame.new(canvas).render_to_screen(black, (edit pass) => {
+    pass.camera = camera
+    pass.fill(pixel => {
+      place = pixel.position_2d()
+      uv = place / spots.across
+
+      // Some pigment bleeds out of the grains, and soaks unevenly into the paper round them.
+      bleed = world.grains.sample(uv, mip_level: 3.2).r * (0.3 + noise(place * 0.6) * 0.4)
+      pigment = pixel.sample(world.grains, uv).r + bleed + tide_mark(place)
+      paper(place) * (absorption * -pigment).map(exp)
+    })
+  })
+}
+
+fn paper(place: Vec2) -> Rgb {
+  fibers = noise(place * vec2(2.6, 0.7)) + noise(place * vec2(0.8, 2.9)) + noise(place * 0.05) * 2
+  rgb(0.86, 0.8, 0.64) * (0.93 + fibers * 0.035)
+}
+
+// The water leaves a faint stain, which is darkest at its edge.
+fn tide_mark(place: Vec2) -> F32 {
+  beyond = (place - spots.center).length() - spots.dish_radius + noise(place * 0.2) * 0.8 - 1
+  smoothstep(0.3, -0.3, beyond) * (0.025 + 0.13 * exp(min(beyond, 0) * 0.7))
+}
