@@ -96,3 +96,27 @@ test "settled cells make a print, which outlasts the slide and the GPU" {
   [swimming, settled, poured] = figures(tab) else panic("there are three figures")
   expect settled > 5000 and swimming + settled == 48_000 and poured == 48_000
 }
+
+test "cells are poured where the pointer is held, until the dish is full" {
+  set_time_limit(5m)
+  tab = open_page()
+  tab.click("Pour")
+  drag_across(tab, "#dish", open_water, open_water, hold: 470ms)
+  redraw(tab)
+  expect figures(tab) == [51_000, 0, 51_000]
+  expect color_near(tab, "#dish", open_water).g > color_near(tab, "#dish", vec2(110, 160)).g + 20
+  drag_across(tab, "#dish", open_water, open_water, hold: 5.5s)
+  expect figures(tab) == [80_000, 0, 80_000]
+  expect tab.is_visible("The dish is full. Let some cells settle, to make room.")
+}
+
+test "the rod drags fed cells out into the dark" {
+  set_time_limit(5m)
+  tab = open_page()
+  wait(6s)
+  tab.click("Stir")
+  drag_across(tab, "#dish", vec2(60, 110), open_water)
+  wait(1s)
+  redraw(tab)
+  expect color_near(tab, "#dish", vec2(140, 110)).g > color_near(tab, "#dish", vec2(150, 60)).g + 25
+}

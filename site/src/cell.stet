@@ -16,6 +16,9 @@ const top_dive = 30
 // Some cells sink faster than others, so a print comes up gradually.
 const slowest_sinking = 7
 
+// A cell is poured in just hungry enough to start looking for light.
+const energy_in_flask = mind.hungry_below - 1000
+
 // The sharpest turn that one glance can cause, in radians.
 const sharpest_turn: F32 = 1
 
@@ -59,6 +62,7 @@ pub fn Cell.new(id: Int, at: Vec2, edit rng: Rng) -> Cell {
     heading: direction(F32(rng.float()) * tau),
     facing: Facing.all[rng.below(4)],
     glance_in: rng.between(1, 4),
+    mind: Mind { energy: energy_in_flask },
   }
 }
 

@@ -1,17 +1,27 @@
 // The whole world: a lamp, shining through a slide, onto a dish. The page runs this module as
 // Wasm, and reaches the world only through its exports.
+import shading { Vec2 }
 import ./dish { Dish }
 import ./lamp { Lamp }
 import ./slide { Slide }
 import ./snapshot { Census, Snapshot, Speck, pack_place }
 import ./spots
+import ./water { Current }
 
 pub const first_pouring = 48_000
+const cells_per_drop = 300
+pub const drop_radius: F32 = 5
 
 // What the artist can do to the dish.
-pub type Order = | settle
+pub type Order = pour(at: Vec2) | stir(from: Vec2, to: Vec2) | settle
 
-pub unique type Darkroom { dish: Dish, image: List<F32>, beat: F32 = 0, power: F32 = 1 }
+pub unique type Darkroom {
+  dish: Dish,
+  current: Current = Current.new(),
+  image: List<F32>,
+  beat: F32 = 0,
+  power: F32 = 1,
+}
 
 export fn open(seed: u32, slide: Slide) -> Darkroom {
   var dish = Dish.new(seed)
@@ -23,11 +33,18 @@ export fn Darkroom.load(edit self, slide: Slide) { @image = lamp.project(slide) 
 
 export fn Darkroom.obey(edit self, order: Order) {
   match order {
+    :pour(at) => @dish.pour(cells_per_drop, at, drop_radius)
+    :stir(from, to) => @current.stir(from, to)
     :settle => @dish.let_some_settle()
   }
 }
 
 export fn Darkroom.tick(edit self, setting: Lamp) {
+  if not @current.is_calm() {
+    @dish.drift(@current)
+    @current.fade()
+  }
+
   @beat = setting.beat_after(@beat)
   @power = setting.power(@beat)
   @dish.step(lamp.light_through(@image, @power))

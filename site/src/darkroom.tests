@@ -1,4 +1,4 @@
-import shading { Vec2 }
+import shading { Vec2, vec2 }
 import ./cell { Cell }
 
 // Clear upright bars, which cover a quarter of the slide.
@@ -68,4 +68,15 @@ test "each grain is handed over once, however often the page asks" {
 
   expect drawn.size > 10_000 and drawn == room.snapshot(0).new_grains
   expect drawn.count(place => is_on_bar(snapshot.unpack_place(place))) > drawn.size * 9 / 10
+}
+
+test "stirring smears the picture, and it swims back" {
+  set_time_limit(120s)
+  var room = open(1, bars())
+  room.expose(Lamp {}, 6)
+  for y in 30..170 by 30 { room.obey(:stir(vec2(10, F32(y)), vec2(180, F32(y)))) }
+  room.expose(Lamp {}, 1)
+  expect room.percent_on_bars() < 60
+  room.expose(Lamp {}, 9)
+  expect room.percent_on_bars() > 90
 }

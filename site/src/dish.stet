@@ -7,6 +7,7 @@ import ./cell { Cell }
 import ./light
 import ./mind { Light }
 import ./spots
+import ./water { Current }
 
 // More swimmers than this would be too slow to watch.
 pub const most_swimmers = 80_000
@@ -74,9 +75,18 @@ fn Dish.land_sunken_cells(edit self) {
   @swimmers.retain(swimmer => not swimmer.has_landed())
 }
 
+// Carries the swimmers along for one tick. The settled cells have stuck to the paper.
+pub fn Dish.drift(edit self, current: Current) {
+  claim @poured == old @poured and identical(@settled, old @settled)
+
+  for edit swimmer in @swimmers { swimmer.move_by(current.at(swimmer.at)) }
+}
+
 // A fed cell is heavy with starch, and about a third of those stop swimming and sink. The hungry
 // ones that are still searching stay up, which keeps the print's background clean.
 pub fn Dish.let_some_settle(edit self) {
+  claim @poured == old @poured and identical(@settled, old @settled)
+
   for edit swimmer in @swimmers {
     if swimmer.mind.mood() != :hungry and @rng.below(3) == 0 { swimmer.is_sinking = true }
   }

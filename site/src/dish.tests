@@ -1,6 +1,6 @@
 import shading { vec2 }
 
-type Event = pour(count: u8, x: u8, y: u8) | shine(level: Light) | settle
+type Event = pour(count: u8, x: u8, y: u8) | shine(level: Light) | stir(x: u8, y: u8) | settle
 
 fn even(level: Light) -> List<Light> { List.filled(spots.count, level) }
 
@@ -17,6 +17,11 @@ test "each cell that was poured is either swimming or settled, just once" (event
         poured += count
       }
       :shine(level) => run(edit dish, even(level), 10)
+      :stir(x, y) => {
+        var current = Current.new()
+        current.stir(spots.center, vec2(F32(x), F32(y)))
+        dish.drift(current)
+      }
       :settle => dish.let_some_settle()
     }
   }

@@ -1,8 +1,16 @@
 // The dish with the tools under it, and the surface that both it and the slide are drawn on.
 import browser
 import icons { Icon }
+import ./dish
 import ./hand { Tool }
 import ./player { Picture }
+import ./studio
+
+live caption: Text = if hand.tool == :pour and studio.census.swimming() >= dish.most_swimmers {
+  "The dish is full. Let some cells settle, to make room."
+} else {
+  hand.tool.hint
+}
 
 pub view Easel() {
   <section class="easel" aria-label="Dish">
@@ -16,7 +24,7 @@ pub view Easel() {
       }
     </div>
     <Tools/>
-    <p class="caption" role="status">{hand.tool.hint}</p>
+    <p class="caption" role="status">{@caption}</p>
   </section>
 }
 
@@ -36,7 +44,7 @@ pub view Surface(picture: Picture, label: Str) {
     ></canvas>
     <svg viewBox="-4 -4 200 200" aria-hidden="true">
       if hand.place is some(at) {
-        <circle class="reach" cx={F64(at.x)} cy={F64(at.y)} r={hand.brush_radius}/>
+        <circle class="reach" cx={F64(at.x)} cy={F64(at.y)} r={hand.reach}/>
       }
     </svg>
   </div>
@@ -70,5 +78,7 @@ view ToolIcon(tool: Tool) {
   match tool {
     :wipe => <Icon name={icons.brush}/>
     :soot => <Icon name={icons.flame}/>
+    :stir => <Icon name={icons.tornado}/>
+    :pour => <Icon name={icons.pipette}/>
   }
 }

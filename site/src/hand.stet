@@ -1,11 +1,15 @@
 // The artist's hand: the tool that it holds, and what that does as it's moved over the dish.
 import shading { Vec2, vec2 }
+import ./darkroom
 import ./dish_picture { camera }
 import ./studio
+import ./water
 
 pub table Tool | label: Str | hint: Str {
   wipe         | "Wipe"     | "Draw on the dish to wipe soot off the slide, and let the light through."
   soot         | "Soot"     | "Draw on the dish to put soot back, and leave the cells there in the dark."
+  stir         | "Stir"     | "Drag through the water to smear the picture, and watch it swim back."
+  pour         | "Pour"     | "Hold the pointer down to pour in more cells."
 }
 
 pub var tool = Tool.wipe
@@ -17,6 +21,22 @@ pub var place: Vec2? = none
 // The pointer that's down. A second finger is ignored, or a line would be drawn between the two.
 var pressing: Int? = none
 
+// How far from the pointer the tool has an effect.
+pub live reach = match @tool {
+  :wipe | :soot => @brush_radius
+  :stir => F64(water.rod_reach) / 2
+  :pour => F64(darkroom.drop_radius)
+}
+
+task keep_pouring {
+  run while @tool == :pour and @pressing is not none
+
+  loop {
+    await sleep(50ms)
+    if @place is some(at) { studio.order(:pour(at)) }
+  }
+}
+
 pub fn pick_up(chosen: Tool) { @tool = chosen }
 
 pub fn resize_brush(radius: F64) { @brush_radius = radius }
@@ -26,7 +46,12 @@ pub fn press(event: PointerEvent) {
 
   at = place_of(event)
   (@pressing, @place) = (event.id, at)
-  studio.begin_drawing()
+  match @tool {
+    :wipe | :soot => studio.begin_drawing()
+    :pour => studio.order(:pour(at))
+    :stir => {}
+  }
+
   drag(at, at)
 }
 
@@ -50,6 +75,8 @@ fn drag(from: Vec2, to: Vec2) {
   match @tool {
     :wipe => studio.stroke(from, to, F32(@brush_radius), 1)
     :soot => studio.stroke(from, to, F32(@brush_radius), 0)
+    :stir => studio.order(:stir(from, to))
+    :pour => {}
   }
 }
 
