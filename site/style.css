@@ -34,6 +34,7 @@ canvas { display: block; width: 100%; }
 .shelf.right { grid-area: right; }
 .shelf section { display: grid; gap: 0.6rem; padding-top: 0.7rem; border-top: 1px solid var(--line); }
 .shelf h2 { margin: 0; font-family: var(--font-heading); font-size: 1.15rem; font-weight: 400; }
+.shelf header { display: flex; align-items: center; justify-content: space-between; }
 .shelf p { margin: 0; }
 .shelf canvas { border-radius: 4px; }
 
@@ -57,6 +58,14 @@ canvas { display: block; width: 100%; }
 .sum { display: grid; grid-template-columns: 1fr auto 1fr auto 1fr; text-align: center; color: var(--muted-foreground); }
 .sum b { display: block; color: var(--foreground); font-variant-numeric: tabular-nums; }
 
+#microscope { aspect-ratio: 8 / 5; }
+.thoughts { display: grid; grid-template-columns: repeat(5, 1fr); gap: 0.6rem; font-size: 0.8rem; text-align: center; color: var(--muted-foreground); }
+.thoughts .bars { display: flex; align-items: end; gap: 2px; height: 2rem; border-bottom: 1px solid var(--line); }
+.thoughts .bars div { flex: 1; background: var(--lamp); opacity: 0.35; }
+.thoughts .bars div:last-child { opacity: 0.7; }
+.thoughts .latest .bars { border-color: #f0482c; }
+.thoughts .energy .bars div { background: var(--tone); opacity: 1; }
+
 .easel { grid-area: easel; display: grid; gap: 0.6rem; align-content: center; justify-items: center; }
 .dish { position: relative; width: min(100%, max(100dvh - 8.5rem, 18rem)); }
 .dish .alert { position: absolute; inset: 45% 15% auto; }
@@ -69,6 +78,7 @@ canvas { display: block; width: 100%; }
 .surface canvas { aspect-ratio: 1; touch-action: none; cursor: crosshair; }
 .surface svg { position: absolute; inset: 0; width: 100%; height: 100%; pointer-events: none; }
 .surface circle { fill: none; vector-effect: non-scaling-stroke; }
+.surface .lens { stroke: white; stroke-width: 1.5px; opacity: 0.85; }
 .surface .reach { stroke: var(--lamp); opacity: 0.7; }
 
 @media (max-width: 62rem) {

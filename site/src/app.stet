@@ -2,6 +2,7 @@
 import site
 import ./easel { Easel }
 import ./lamp_panel { LampPanel }
+import ./microscope_panel { MicroscopePanel }
 import ./print_panel { PrintPanel }
 import ./slide_panel { SlidePanel }
 
@@ -15,6 +16,6 @@ view Page() {
     </header>
     <Easel/>
     <div class="shelf left"><SlidePanel/><LampPanel/></div>
-    <div class="shelf right"><PrintPanel/></div>
+    <div class="shelf right"><PrintPanel/><MicroscopePanel/></div>
   </main>
 }

@@ -1,13 +1,14 @@
-import shading { vec2 }
+import shading { Vec2, vec2 }
 import test_tabs { BrowserTab, css, open_tab, wait }
 import ./visit {
-  color_near, drag_across, is_dark, is_lamplit, is_leaf_green, is_paper, is_printed, open_page,
-  redraw, redraw_on_new_gpu,
+  color_near, colors_in, drag_across, is_dark, is_lamplit, is_leaf_green, is_paper, is_printed,
+  open_page, redraw, redraw_on_new_gpu,
 }
 
 with test_tabs
 
 const ferns_stalk = vec2(71.5, 170)
+const ferns_heart = vec2(73, 115)
 const open_water = vec2(160, 110)
 
 test "the cells develop the fern, and it's still there after the GPU has been lost" {
@@ -110,13 +111,55 @@ test "cells are poured where the pointer is held, until the dish is full" {
   expect tab.is_visible("The dish is full. Let some cells settle, to make room.")
 }
 
+fn fed_cells_beside_fern(tab: BrowserTab) -> Int {
+  redraw(tab)
+  colors_in(tab, "#dish", vec2(0.64, 0.54), vec2(0.72, 0.6), 12).count(color => color.g > 100)
+}
+
 test "the rod drags fed cells out into the dark" {
   set_time_limit(5m)
   tab = open_page()
   wait(6s)
+  expect fed_cells_beside_fern(tab) < 2
   tab.click("Stir")
   drag_across(tab, "#dish", vec2(60, 110), open_water)
   wait(1s)
+  expect fed_cells_beside_fern(tab) > 8
+}
+
+fn lens(tab: BrowserTab) -> Vec2 {
+  [x, y] = ["cx", "cy"].filter_map(name => tab.attribute(css(".lens"), name)?.to_float())
+    else panic("the lens has a place")
+  vec2(F32(x), F32(y))
+}
+
+test "the microscope shows the cell that was touched, with its eyespot, among its neighbors" {
+  set_time_limit(5m)
+  tab = open_page()
+  wait(8s)
+  tab.click("Follow")
+  drag_across(tab, "#dish", ferns_heart, ferns_heart)
   redraw(tab)
-  expect color_near(tab, "#dish", vec2(140, 110)).g > color_near(tab, "#dish", vec2(150, 60)).g + 25
+  expect (lens(tab) - ferns_heart).length() < 2
+  expect tab.texts(css("#doing")) == ["Content. It idles where it is."]
+  body = colors_in(tab, "#microscope", vec2(0.43, 0.39), vec2(0.57, 0.61), 12)
+  expect body.count(is_leaf_green) > 20
+  expect body.any(color => color.r > color.g + 15 and color.b < 110)
+  around = colors_in(tab, "#microscope", vec2(0.05, 0.05), vec2(0.35, 0.95), 8)
+    + colors_in(tab, "#microscope", vec2(0.65, 0.05), vec2(0.95, 0.95), 8)
+  expect around.count(color => color.g > color.r + 5 and color.g > color.b + 20) > 10
+}
+
+test "a hungry cell hurries through the dark, unless it's in slow motion" {
+  set_time_limit(5m)
+  tab = open_page()
+  tab.click("Blank")
+  wait(5s)
+  expect tab.texts(css("#doing")) == ["Hungry. It turns to the brighter side."]
+  start = lens(tab)
+  wait(500ms)
+  middle = lens(tab)
+  tab.click("Slow motion")
+  wait(500ms)
+  expect (middle - start).length() > 4 and 0.5 < (lens(tab) - middle).length() < 1.5
 }

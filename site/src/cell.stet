@@ -73,6 +73,12 @@ pub fn Cell.gaze(self) -> Spot {
   spots.under(@at + @heading.perpendicular() * (@facing.sideways * eye_reach))
 }
 
+// What the eyespot read when it faced this way, in its latest roll or the one before.
+pub fn Cell.reading(self, facing: Facing, rolls_ago: Size = 0) -> Light {
+  age = (Int(@facing) - 1 - Int(facing)).floor_mod(mind.readings_per_roll)
+  @mind.readings[age + rolls_ago * mind.readings_per_roll]
+}
+
 pub fn Cell.has_landed(self) -> Bool { @is_sinking and @depth == floor_depth }
 
 // Lives for one tick on the light that has just fallen.

@@ -37,3 +37,9 @@ test "no push takes a cell out of the dish" (x: i16, y: i16) {
   cell.move_by(vec2(F32(x), F32(y)))
   expect (cell.at - spots.center).length() < spots.dish_radius + 0.001
 }
+
+test "a cell remembers what it saw in each direction" {
+  cell = after_swimming(50_000, 700, 700)
+  expect Facing.all.map(facing => cell.reading(facing)) == [700, 500, 700, 200]
+  expect Facing.all.map(facing => cell.reading(facing, rolls_ago: 1)) == [700, 500, 700, 200]
+}

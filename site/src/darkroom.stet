@@ -1,10 +1,12 @@
 // The whole world: a lamp, shining through a slide, onto a dish. The page runs this module as
 // Wasm, and reaches the world only through its exports.
 import shading { Vec2 }
+import ./closeup { Microscope }
 import ./dish { Dish }
 import ./lamp { Lamp }
 import ./slide { Slide }
-import ./snapshot { Census, Snapshot, Speck, pack_place }
+import ./snapshot { Census, Snapshot }
+import ./speck { Speck, pack_place }
 import ./spots
 import ./water { Current }
 
@@ -13,11 +15,12 @@ const cells_per_drop = 300
 pub const drop_radius: F32 = 5
 
 // What the artist can do to the dish.
-pub type Order = pour(at: Vec2) | stir(from: Vec2, to: Vec2) | settle
+pub type Order = pour(at: Vec2) | stir(from: Vec2, to: Vec2) | follow(near: Vec2) | settle
 
 pub unique type Darkroom {
   dish: Dish,
   current: Current = Current.new(),
+  microscope: Microscope = Microscope.aimed_at(spots.center),
   image: List<F32>,
   beat: F32 = 0,
   power: F32 = 1,
@@ -35,6 +38,7 @@ export fn Darkroom.obey(edit self, order: Order) {
   match order {
     :pour(at) => @dish.pour(cells_per_drop, at, drop_radius)
     :stir(from, to) => @current.stir(from, to)
+    :follow(near) => @microscope = Microscope.aimed_at(near)
     :settle => @dish.let_some_settle()
   }
 }
@@ -51,7 +55,7 @@ export fn Darkroom.tick(edit self, setting: Lamp) {
 }
 
 // The caller has already drawn `grains_drawn` of the settled cells.
-export fn Darkroom.snapshot(self, grains_drawn: Size) -> Snapshot {
+export fn Darkroom.snapshot(edit self, grains_drawn: Size) -> Snapshot {
   lamplight = @power * lamp.usual_light
   var swimmers = List<u32>()
   for swimmer in @dish.swimmers { swimmers.extend(Speck.of(swimmer, lamplight).pack()) }
@@ -62,5 +66,6 @@ export fn Darkroom.snapshot(self, grains_drawn: Size) -> Snapshot {
     floor: @dish.floor.map(beam => F32(beam) / lamplight),
     power: @power,
     census: Census.of(@dish),
+    closeup: @microscope.look(@dish.swimmers, lamplight),
   }
 }

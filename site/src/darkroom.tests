@@ -67,7 +67,7 @@ test "each grain is handed over once, however often the page asks" {
   }
 
   expect drawn.size > 10_000 and drawn == room.snapshot(0).new_grains
-  expect drawn.count(place => is_on_bar(snapshot.unpack_place(place))) > drawn.size * 9 / 10
+  expect drawn.count(place => is_on_bar(speck.unpack_place(place))) > drawn.size * 9 / 10
 }
 
 test "stirring smears the picture, and it swims back" {

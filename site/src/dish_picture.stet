@@ -1,10 +1,12 @@
 // The dish from above. The room is dark, and the cells glow with the light that they've stored.
 import browser
 import graphics { Fragment, Frame, RenderPass, Texture }
+import math { tau }
 import shading {
-  Camera2d, Quad, Rgb, Vec2, black, direction, exp, noise, rgb, smoothstep, transparent, vec2,
+  Camera2d, Rgb, Rgba, Vec2, black, direction, exp, noise, rgb, smoothstep, transparent, vec2,
 }
-import ./scene { Scene, dark_water, lamp_color, pigment }
+import ./scene { Scene, lamp_color, pigment }
+import ./speck { Speck }
 import ./spots
 
 // The picture is a little wider than the grid, to leave room for the glass.
@@ -13,6 +15,7 @@ pub const camera = Camera2d { top_left: vec2(-4, -4), size: vec2(200, 200) }
 // This matches the page's background.
 const bench = shading.srgb(0x0b0f0d)
 
+const dark_water = rgb(0.001, 0.004, 0.006)
 const settled_green = rgb(0.022, 0.05, 0.012)
 const through_algae = rgb(0.45, 0.7, 0.1)
 
@@ -38,7 +41,7 @@ pub fn draw(canvas: HTMLCanvasElement, world: Scene) {
 }
 
 // The paper on the floor shows whatever light the cells have let by, and the print so far.
-pub fn floor_color(world: Scene, place: Vec2) -> Rgb {
+fn floor_color(world: Scene, place: Vec2) -> Rgb {
   light = max(world.floor.sample(place / spots.across).r - 0.045, 0) * world.glare.sqrt()
   ripple = noise(place * 0.07 + world.time * 0.15) + noise(place * 0.11 - world.time * 0.2)
   tint = through_algae.mix(lamp_color, smoothstep(0.3, 1, light))
@@ -46,29 +49,39 @@ pub fn floor_color(world: Scene, place: Vec2) -> Rgb {
   lit.mix(settled_green, 1 - exp(-world.grains.sample(place / spots.across, mip_level: 1).r))
 }
 
+// Each speck is one triangle round its oval, which is quicker than so many tiny instances.
 fn draw_specks(edit pass: RenderPass, world: Scene) {
-  world.draw_swimmers(
-    edit pass,
+  pass.draw(
+    :triangles,
+    3 * world.swimmer_count(),
+    1,
     :alpha,
-    speck => {
-      radius = 0.22 + speck.quirk * 0.1 + speck.energy * 0.3
-
-      // A fast cell is drawn as a streak.
-      across = speck.heading * (radius * 1.2 + speck.speed * 1.2)
-      Quad { center: speck.at, across, down: speck.heading.perpendicular() * radius }
+    (corner, _) => {
+      speck = world.swimmer(corner / 3)
+      point = direction(F32(corner % 3) * (tau / 3)) * 2
+      (camera.project(on_oval(speck, point)), (speck_color(world, speck), point))
     },
-    (speck, point, _) => {
-      color =
-        pigment(speck.energy) * (world.shine_of(speck) * (1.25 - point.length_squared() * 0.7))
-
-      // A sinking cell turns pale, and fades as it goes down.
-      if speck.is_sinking {
-        return rgb(0.9, 1.3, 0.8).with_alpha(smoothstep(1, 0.3, point.length()) * (1 - speck.depth))
-      }
-
-      color.with_alpha(smoothstep(1, 0.5, point.length()) * 0.9)
+    (_, (color, point), _) => {
+      rounded = color.rgb() * (1.25 - point.length_squared() * 0.7)
+      rounded.with_alpha(color.a * smoothstep(1, 0.5, point.length()))
     },
   )
+}
+
+// Stretches the unit circle over a speck. A fed cell is fatter, and a fast one is a streak.
+fn on_oval(speck: Speck, point: Vec2) -> Vec2 {
+  radius = 0.22 + speck.quirk * 0.1 + speck.energy * 0.3
+  speck.at + (point * vec2((radius + speck.speed) * 1.2, radius)).rotate(speck.heading)
+}
+
+// A cell glows mostly with the energy that it has stored. If it were lit by the slide alone, the
+// picture would look sharp wherever the cells had swum. A sinking one turns pale, and fades.
+fn speck_color(world: Scene, speck: Speck) -> Rgba {
+  if speck.is_sinking { return rgb(0.8, 1.2, 0.7).with_alpha(1 - speck.depth) }
+
+  light = speck.light * world.glare
+  glow = 0.025 + speck.quirk.powi(2) * 0.05 + smoothstep(0.02, 0.6, speck.energy) * 0.8
+  (pigment(speck.energy) * (glow + 0.25 * light / (light + 0.9))).with_alpha(0.9)
 }
 
 const glow_samples = 32
@@ -87,7 +100,7 @@ fn blurred(pixel: Fragment, picture: Texture) -> Rgb {
 }
 
 // Lets bright colors fade gently to white, as they do on film.
-pub fn develop(light: Rgb) -> Rgb { light.map(amount => 1 - exp(-amount * 1.25)) }
+fn develop(light: Rgb) -> Rgb { light.map(amount => 1 - exp(-amount * 1.25)) }
 
 // Puts the dish's wall round the water, with a red safelight on one side and a pale gleam opposite.
 fn in_glass(water: Rgb, place: Vec2) -> Rgb {

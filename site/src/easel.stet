@@ -43,6 +43,9 @@ pub view Surface(picture: Picture, label: Str) {
       on.pointerleave={hand.leave()}
     ></canvas>
     <svg viewBox="-4 -4 200 200" aria-hidden="true">
+      if picture == :dish and studio.subject is some(subject) {
+        <circle class="lens" cx={F64(subject.at.x)} cy={F64(subject.at.y)} r="2.5"/>
+      }
       if hand.place is some(at) {
         <circle class="reach" cx={F64(at.x)} cy={F64(at.y)} r={hand.reach}/>
       }
@@ -80,5 +83,6 @@ view ToolIcon(tool: Tool) {
     :soot => <Icon name={icons.flame}/>
     :stir => <Icon name={icons.tornado}/>
     :pour => <Icon name={icons.pipette}/>
+    :follow => <Icon name={icons.microscope}/>
   }
 }

@@ -1,5 +1,6 @@
 // The artist's hand: the tool that it holds, and what that does as it's moved over the dish.
 import shading { Vec2, vec2 }
+import ./closeup
 import ./darkroom
 import ./dish_picture { camera }
 import ./studio
@@ -10,6 +11,7 @@ pub table Tool | label: Str | hint: Str {
   soot         | "Soot"     | "Draw on the dish to put soot back, and leave the cells there in the dark."
   stir         | "Stir"     | "Drag through the water to smear the picture, and watch it swim back."
   pour         | "Pour"     | "Hold the pointer down to pour in more cells."
+  follow       | "Follow"   | "Touch the dish to put the cell there under the microscope."
 }
 
 pub var tool = Tool.wipe
@@ -26,6 +28,7 @@ pub live reach = match @tool {
   :wipe | :soot => @brush_radius
   :stir => F64(water.rod_reach) / 2
   :pour => F64(darkroom.drop_radius)
+  :follow => F64(closeup.field_radius) / 2
 }
 
 task keep_pouring {
@@ -49,6 +52,7 @@ pub fn press(event: PointerEvent) {
   match @tool {
     :wipe | :soot => studio.begin_drawing()
     :pour => studio.order(:pour(at))
+    :follow => studio.order(:follow(at))
     :stir => {}
   }
 
@@ -76,7 +80,7 @@ fn drag(from: Vec2, to: Vec2) {
     :wipe => studio.stroke(from, to, F32(@brush_radius), 1)
     :soot => studio.stroke(from, to, F32(@brush_radius), 0)
     :stir => studio.order(:stir(from, to))
-    :pour => {}
+    :pour | :follow => {}
   }
 }
 

@@ -5,6 +5,7 @@ import graphics
 import ./darkroom { Darkroom }
 import ./dish_picture
 import ./lamp
+import ./microscope_picture
 import ./print_picture
 import ./scene { Scene }
 import ./slide_picture
@@ -13,12 +14,17 @@ import ./studio
 // A slow machine runs the world slowly, and doesn't fall ever further behind.
 const most_ticks_per_frame = 3.0
 
-pub type Picture = dish | slide | print
+const slow_pace = 0.2
+
+pub type Picture = dish | slide | print | microscope
 
 pub var has_gpu: Bool? = none
+pub var is_slow = false
 var canvases = Map<Picture, HTMLCanvasElement>()
 
 pub fn show(picture: Picture, canvas: HTMLCanvasElement) { @canvases[picture] = canvas }
+
+pub fn slow_down(is_slow: Bool) { @is_slow = is_slow }
 
 // A browser may take its GPU away, as after a long sleep, and then have none for a while.
 task find_gpu {
@@ -49,7 +55,8 @@ fn play_until_gpu_is_lost(edit room: Darkroom) {
     now = await Window.next_frame()
     if @has_gpu != true { return }
 
-    ticks = min((now - last_frame) / 1000 * lamp.ticks_per_second, most_ticks_per_frame)
+    pace = if @is_slow { slow_pace } else { 1.0 }
+    ticks = min((now - last_frame) / 1000 * lamp.ticks_per_second * pace, most_ticks_per_frame)
     last_frame = now
     ticks_due += ticks
     if ticks_due >= 1 {
@@ -69,6 +76,7 @@ fn draw(picture: Picture, canvas: HTMLCanvasElement, world: Scene) {
   match picture {
     :dish => dish_picture.draw(canvas, world)
     :print => print_picture.draw(canvas, world)
+    :microscope => microscope_picture.draw(canvas, world)
     :slide => slide_picture.draw(canvas, world)
   }
 }

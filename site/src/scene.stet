@@ -1,14 +1,14 @@
 // The world as it is on the GPU, which all of the pictures draw from.
 import gpu
-import graphics { Fragment, RenderPass, Sampler, Texture }
-import shading { Camera2d, Quad, Rgb, Rgba, Vec2, gray, mix, rgb, smoothstep, vec2 }
+import graphics { Sampler, Texture }
+import shading { Camera2d, Quad, Rgb, Vec2, gray, mix, rgb, smoothstep }
 import ./mind
 import ./slide { Slide }
-import ./snapshot { Snapshot, Speck, unpack_place, words_per_swimmer }
+import ./snapshot { Snapshot }
+import ./speck { Speck, unpack_place, words_per_swimmer }
 import ./spots
 
 pub const lamp_color = rgb(1, 0.74, 0.36)
-pub const dark_water = rgb(0.001, 0.004, 0.006)
 
 const grain_pixels = 1536
 
@@ -20,6 +20,8 @@ pub type Scene {
   pub readonly slide: Texture,
   pub readonly grains: Texture,
   pub readonly grain_count: Size = 0,
+  pub readonly subject: Speck? = none,
+  pub readonly neighbors: gpu.Buffer<Speck>,
   slide_version: Int? = none,
   pub readonly glare: F32 = 1,
   pub time: F32 = 0,
@@ -29,6 +31,7 @@ pub type Scene {
 pub fn Scene.new() -> Scene {
   Scene {
     words: gpu.Buffer.of(List<u32>()),
+    neighbors: gpu.Buffer.of(List<Speck>()),
     floor: graphics.create_writable_texture(spots.across, spots.across),
     slide: graphics.create_writable_texture(spots.across, spots.across),
     grains: graphics.create_writable_texture(grain_pixels, grain_pixels, sampler: Sampler {
@@ -41,6 +44,9 @@ pub fn Scene.update(edit self, latest: Snapshot) {
   @words = gpu.Buffer.of(latest.swimmers)
   fill_with_levels(@floor, latest.floor)
   if not latest.new_grains.is_empty() { @add_grains(latest.new_grains) }
+
+  @subject = latest.closeup?.speck
+  if latest.closeup is some(seen) { @neighbors = gpu.Buffer.of(seen.neighbors) }
 
   // The cells get all of the flicker, but the screen follows it slowly, so that it never flashes.
   @glare = mix(@glare, latest.power, 0.04)
@@ -73,37 +79,12 @@ fn fill_with_levels(texture: Texture, levels: [F32]) {
   texture.fill((column, row) => gray(buffer.items()[row * spots.across + column]).opaque())
 }
 
-fn Scene.swimmer_count(self) -> Size { @words.size / words_per_swimmer }
+pub fn Scene.swimmer_count(self) -> Size { @words.size / words_per_swimmer }
 
-// Draws the swimmers from the deepest up. `place` leaves one out by returning none, and `color` is
-// given a point in its quad, from (-1, -1) to (1, 1).
-pub inline fn Scene.draw_swimmers(
-  self,
-  edit pass: RenderPass,
-  blend: graphics.Blend,
-  place: pure fn(Speck) -> Quad?,
-  color: pure fn(Speck, Vec2, Fragment) -> Rgba,
-) {
-  (camera, count) = (pass.camera, @swimmer_count())
-  pass.draw(
-    :triangle_strip,
-    4,
-    count,
-    blend,
-    (number, instance) => {
-      speck = @speck(count - 1 - instance)
-      quad = try place(speck)
-      corner = vec2(F32(number % 2), F32(number / 2)) * 2 - 1
-      (camera.project(quad.center + quad.across * corner.x + quad.down * corner.y), (speck, corner))
-    },
-    (pixel, (speck, point), _) => color(speck, point, pixel),
-  )
-}
-
-fn Scene.speck(self, index: Int) -> Speck {
-  (words, first) = (@words.items(), index * words_per_swimmer)
-  speck = Speck.unpack(words[first], words[first + 1], words[first + 2])
-  Speck { ..speck, at: speck.at + speck.heading * (speck.speed * @ahead) }
+// They're counted from the deepest up, which is the order to draw them in.
+pub fn Scene.swimmer(self, index: Int) -> Speck {
+  (words, first) = (@words.items(), (@swimmer_count() - 1 - index) * words_per_swimmer)
+  Speck.unpack(words[first], words[first + 1], words[first + 2]).moved(@ahead)
 }
 
 // A hungry cell is a thin blue-green, a fed one is leaf green, and an overexposed one turns gold.
@@ -114,14 +95,4 @@ pub fn pigment(energy: F32) -> Rgb {
     .mix(rgb(0.04, 0.5, 0.08), smoothstep(0, hungry * 1.6, energy))
     .mix(rgb(0.3, 0.68, 0.05), smoothstep(hungry * 1.6, overexposed, energy))
     .mix(rgb(0.95, 0.42, 0.04), smoothstep(overexposed - 0.02, overexposed + 0.06, energy))
-}
-
-// A cell glows mostly with the energy that it has stored. If it were lit by the slide alone, the
-// picture would look sharp wherever the cells had swum.
-pub fn Scene.shine_of(self, speck: Speck) -> F32 {
-  light = max(speck.light * @glare, 0)
-  0.025
-    + speck.quirk * speck.quirk * 0.05
-    + smoothstep(0.02, 0.6, speck.energy) * 0.8
-    + 0.25 * light / (light + 0.9)
 }

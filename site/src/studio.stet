@@ -1,6 +1,7 @@
 // What's on the artist's bench, and all that can be done with it.
 import shading { Vec2 }
 import extra/undo
+import ./cell { Cell }
 import ./darkroom { Darkroom, Order }
 import ./lamp { Lamp }
 import ./plates
@@ -18,6 +19,9 @@ pub live can_undo = @history.can_undo()
 
 pub var census = Census {}
 
+// The cell that the microscope is following.
+pub var subject: Cell? = none
+
 // These wait for the next tick.
 var orders = List<Order>()
 var projected_version = 0
@@ -33,6 +37,7 @@ pub fn advance(edit room: Darkroom, ticks: Int, grains_drawn: Size) -> Snapshot 
   for _ in 0..ticks { room.tick(@setting) }
   latest = room.snapshot(grains_drawn)
   @census = latest.census
+  @subject = latest.closeup?.subject
   latest
 }
 

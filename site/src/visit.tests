@@ -41,9 +41,7 @@ pub fn color_near(tab: BrowserTab, canvas: Str, place: Vec2) -> Rgb {
   (middle, step) = (pixel_of(tab, canvas, place), pixel_of(tab, canvas, vec2(-3.5, -3.5)).x)
   var sum = black
   for k in 0..16 {
-    at = middle + (vec2(F32(k % 4), F32(k / 4)) - 1.5) * step
-    color = tab.color_at(css(canvas), F64(at.x), F64(at.y))
-    sum += rgb(F32(color.r), F32(color.g), F32(color.b))
+    sum += color_at(tab, canvas, middle + (vec2(F32(k % 4), F32(k / 4)) - 1.5) * step)
   }
 
   sum / 16
@@ -67,3 +65,18 @@ pub fn is_lamplit(color: Rgb) -> Bool { color.r > 140 and color.r > color.g > co
 pub fn is_paper(color: Rgb) -> Bool { color.r > 200 and color.g > 200 }
 
 pub fn is_printed(color: Rgb) -> Bool { color.r < 150 and color.g > max(color.r, color.b) + 20 }
+
+// The colors on a grid of `count` by `count` points, from one corner to another. Those are given as
+// parts of the canvas's width and height.
+pub fn colors_in(tab: BrowserTab, canvas: Str, from: Vec2, to: Vec2, count: Size) -> List<Rgb> {
+  box = tab.bounding_box(css(canvas))
+  List.filled_by(count * count, k => {
+    part = from + (to - from) * vec2(F32(k % count), F32(k / count)) / F32(count - 1)
+    color_at(tab, canvas, part * vec2(F32(box.width), F32(box.height)))
+  })
+}
+
+fn color_at(tab: BrowserTab, canvas: Str, pixel: Vec2) -> Rgb {
+  color = tab.color_at(css(canvas), F64(pixel.x), F64(pixel.y))
+  rgb(F32(color.r), F32(color.g), F32(color.b))
+}

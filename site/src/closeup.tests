@@ -1,0 +1,18 @@
+import shading { vec2 }
+
+fn swimmer(id: Int, x: F32) -> Cell { Cell { id, at: vec2(x, 50), depth: 0, heading: vec2(1, 0) } }
+
+test "the microscope keeps to its cell until that has gone, and then takes the nearest" {
+  var microscope = Microscope.aimed_at(vec2(21, 50))
+  expect microscope.look([swimmer(1, 10), swimmer(2, 20)], 1)?.subject.id == 2
+  expect microscope.look([swimmer(1, 21), swimmer(2, 80)], 1)?.subject.id == 2
+  expect microscope.look([swimmer(1, 21), swimmer(3, 70)], 1)?.subject.id == 3
+  expect microscope.look([], 1) is none
+}
+
+test "it shows the neighbors that are near, deepest first" {
+  var microscope = Microscope.aimed_at(vec2(20, 50))
+  swimmers = [swimmer(1, 18), swimmer(2, 20), swimmer(3, 30), swimmer(4, 23)]
+  seen = microscope.look(swimmers, 1) else panic("there are swimmers")
+  expect seen.neighbors.map(neighbor => neighbor.at.x) == [23, 18]
+}
