@@ -59,6 +59,9 @@ canvas { display: block; width: 100%; }
 .sum b { display: block; color: var(--foreground); font-variant-numeric: tabular-nums; }
 
 #microscope { aspect-ratio: 8 / 5; }
+#slice { aspect-ratio: 3; }
+figure { display: grid; gap: 0.4rem; margin: 0; }
+figcaption { margin: 0; font-size: 1em; color: var(--muted-foreground); }
 .thoughts { display: grid; grid-template-columns: repeat(5, 1fr); gap: 0.6rem; font-size: 0.8rem; text-align: center; color: var(--muted-foreground); }
 .thoughts .bars { display: flex; align-items: end; gap: 2px; height: 2rem; border-bottom: 1px solid var(--line); }
 .thoughts .bars div { flex: 1; background: var(--lamp); opacity: 0.35; }

@@ -163,3 +163,18 @@ test "a hungry cell hurries through the dark, unless it's in slow motion" {
   wait(500ms)
   expect (middle - start).length() > 4 and 0.5 < (lens(tab) - middle).length() < 1.5
 }
+
+test "from the side, the light is bright above the cells and dimmer below them" {
+  set_time_limit(5m)
+  tab = open_page()
+  wait(8s)
+  tab.click("Follow")
+  drag_across(tab, "#dish", ferns_stalk, ferns_stalk)
+  redraw(tab)
+  above = colors_in(tab, "#slice", vec2(0.48, 0.02), vec2(0.52, 0.06), 4)
+  among = colors_in(tab, "#slice", vec2(0.45, 0.13), vec2(0.55, 0.35), 8)
+  below = colors_in(tab, "#slice", vec2(0.48, 0.8), vec2(0.52, 0.88), 4)
+  expect above.all(is_lamplit) and among.any(is_leaf_green)
+  expect below.all(color => color.r < 140)
+  expect colors_in(tab, "#slice", vec2(0.05, 0.02), vec2(0.25, 0.06), 3).all(is_dark)
+}

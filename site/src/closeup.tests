@@ -16,3 +16,14 @@ test "it shows the neighbors that are near, deepest first" {
   seen = microscope.look(swimmers, 1) else panic("there are swimmers")
   expect seen.neighbors.map(neighbor => neighbor.at.x) == [23, 18]
 }
+
+test "the slice has one row of cells, and moves when the subject comes to rest elsewhere" {
+  var microscope = Microscope.aimed_at(vec2(20, 50))
+  var swimmers = [swimmer(1, 20), swimmer(2, 30), swimmer(3, 90), swimmer(4, 22)]
+  swimmers[3].at.y += 1
+  expect microscope.look(swimmers, 1)?.slice.size == 2
+  swimmers[0].at.x = 85
+  expect microscope.look(swimmers, 1)?.slice_at == vec2(20, 50)
+  swimmers[0].mind.energy = 50_000
+  expect microscope.look(swimmers, 1)?.slice_at == vec2(85, 50)
+}

@@ -29,6 +29,15 @@ pub view MicroscopePanel() {
     } else {
       <p class="muted">"No cell is swimming."</p>
     }
+    <figure>
+      <canvas
+        id="slice"
+        role="img"
+        aria-label="A slice through the dish, where beams of light dim as they pass each cell."
+        on.mount={player.show(:slice, element)}
+      ></canvas>
+      <figcaption>"From the side: each shades those below."</figcaption>
+    </figure>
   </section>
 }
 

@@ -8,6 +8,7 @@ import ./lamp
 import ./microscope_picture
 import ./print_picture
 import ./scene { Scene }
+import ./slice_picture
 import ./slide_picture
 import ./studio
 
@@ -16,7 +17,7 @@ const most_ticks_per_frame = 3.0
 
 const slow_pace = 0.2
 
-pub type Picture = dish | slide | print | microscope
+pub type Picture = dish | slide | print | microscope | slice
 
 pub var has_gpu: Bool? = none
 pub var is_slow = false
@@ -77,6 +78,7 @@ fn draw(picture: Picture, canvas: HTMLCanvasElement, world: Scene) {
     :dish => dish_picture.draw(canvas, world)
     :print => print_picture.draw(canvas, world)
     :microscope => microscope_picture.draw(canvas, world)
+    :slice => slice_picture.draw(canvas, world)
     :slide => slide_picture.draw(canvas, world)
   }
 }

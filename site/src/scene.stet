@@ -22,6 +22,8 @@ pub type Scene {
   pub readonly grain_count: Size = 0,
   pub readonly subject: Speck? = none,
   pub readonly neighbors: gpu.Buffer<Speck>,
+  pub readonly slice: gpu.Buffer<Speck>,
+  pub readonly slice_at: Vec2 = spots.center,
   slide_version: Int? = none,
   pub readonly glare: F32 = 1,
   pub time: F32 = 0,
@@ -32,6 +34,7 @@ pub fn Scene.new() -> Scene {
   Scene {
     words: gpu.Buffer.of(List<u32>()),
     neighbors: gpu.Buffer.of(List<Speck>()),
+    slice: gpu.Buffer.of(List<Speck>()),
     floor: graphics.create_writable_texture(spots.across, spots.across),
     slide: graphics.create_writable_texture(spots.across, spots.across),
     grains: graphics.create_writable_texture(grain_pixels, grain_pixels, sampler: Sampler {
@@ -46,7 +49,12 @@ pub fn Scene.update(edit self, latest: Snapshot) {
   if not latest.new_grains.is_empty() { @add_grains(latest.new_grains) }
 
   @subject = latest.closeup?.speck
-  if latest.closeup is some(seen) { @neighbors = gpu.Buffer.of(seen.neighbors) }
+  if latest.closeup is some(seen) {
+    @neighbors = gpu.Buffer.of(seen.neighbors)
+    (@slice, @slice_at) = (gpu.Buffer.of(seen.slice), seen.slice_at)
+  } else {
+    @slice = gpu.Buffer.of(List<Speck>())
+  }
 
   // The cells get all of the flicker, but the screen follows it slowly, so that it never flashes.
   @glare = mix(@glare, latest.power, 0.04)
