@@ -42,6 +42,8 @@ canvas { display: block; width: 100%; }
 .actions { display: grid; gap: 0.2rem; }
 .actions button { justify-content: start; }
 
+.plates { display: flex; gap: 0.25rem; }
+.plates button { flex: auto; padding-inline: 0.3rem; }
 .note { min-height: 3em; color: var(--muted-foreground); }
 .dial { display: grid; grid-template-columns: 1fr auto; }
 .dial span { color: var(--lamp); font-variant-numeric: tabular-nums; }

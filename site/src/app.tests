@@ -7,9 +7,9 @@ import ./visit {
 
 with test_tabs
 
-const ferns_stalk = vec2(71.5, 170)
-const ferns_heart = vec2(73, 115)
-const open_water = vec2(160, 110)
+const ferns_stalk = vec2(87.5, 174)
+const ferns_heart = vec2(87, 115)
+const open_water = vec2(172, 110)
 
 test "the cells develop the fern, and it's still there after the GPU has been lost" {
   set_time_limit(5m)
@@ -105,7 +105,7 @@ test "cells are poured where the pointer is held, until the dish is full" {
   drag_across(tab, "#dish", open_water, open_water, hold: 470ms)
   redraw(tab)
   expect figures(tab) == [51_000, 0, 51_000]
-  expect color_near(tab, "#dish", open_water).g > color_near(tab, "#dish", vec2(110, 160)).g + 20
+  expect color_near(tab, "#dish", open_water).g > color_near(tab, "#dish", vec2(25, 70)).g + 20
   drag_across(tab, "#dish", open_water, open_water, hold: 5.5s)
   expect figures(tab) == [80_000, 0, 80_000]
   expect tab.is_visible("The dish is full. Let some cells settle, to make room.")
@@ -113,7 +113,7 @@ test "cells are poured where the pointer is held, until the dish is full" {
 
 fn fed_cells_beside_fern(tab: BrowserTab) -> Int {
   redraw(tab)
-  colors_in(tab, "#dish", vec2(0.64, 0.54), vec2(0.72, 0.6), 12).count(color => color.g > 100)
+  colors_in(tab, "#dish", vec2(0.74, 0.54), vec2(0.82, 0.6), 12).count(color => color.g > 100)
 }
 
 test "the rod drags fed cells out into the dark" {
@@ -177,4 +177,13 @@ test "from the side, the light is bright above the cells and dimmer below them" 
   expect above.all(is_lamplit) and among.any(is_leaf_green)
   expect below.all(color => color.r < 140)
   expect colors_in(tab, "#slice", vec2(0.05, 0.02), vec2(0.25, 0.06), 3).all(is_dark)
+}
+
+test "a ready-made slide replaces the fern" {
+  set_time_limit(5m)
+  tab = open_page()
+  tab.click("Moth")
+  redraw(tab)
+  expect is_dark(color_near(tab, "#slide", ferns_stalk))
+  for wing in [vec2(70, 80), vec2(122, 80)] { expect is_lamplit(color_near(tab, "#slide", wing)) }
 }

@@ -5,7 +5,7 @@ import math { tau }
 import shading {
   Camera2d, Rgb, Rgba, Vec2, black, direction, exp, noise, rgb, smoothstep, transparent, vec2,
 }
-import ./scene { Scene, lamp_color, pigment }
+import ./scene { Scene, pigment }
 import ./speck { Speck }
 import ./spots
 
@@ -17,6 +17,7 @@ const bench = shading.srgb(0x0b0f0d)
 
 const dark_water = rgb(0.001, 0.004, 0.006)
 const settled_green = rgb(0.022, 0.05, 0.012)
+const on_paper = rgb(1.25, 0.85, 0.22)
 const through_algae = rgb(0.45, 0.7, 0.1)
 
 pub fn draw(canvas: HTMLCanvasElement, world: Scene) {
@@ -44,7 +45,7 @@ pub fn draw(canvas: HTMLCanvasElement, world: Scene) {
 fn floor_color(world: Scene, place: Vec2) -> Rgb {
   light = max(world.floor.sample(place / spots.across).r - 0.045, 0) * world.glare.sqrt()
   ripple = noise(place * 0.07 + world.time * 0.15) + noise(place * 0.11 - world.time * 0.2)
-  tint = through_algae.mix(lamp_color, smoothstep(0.3, 1, light))
+  tint = through_algae.mix(on_paper, smoothstep(0.3, 1, light))
   lit = dark_water * (0.5 + ripple * 0.6) + tint * (light * light / (light + 0.6) * 0.45)
   lit.mix(settled_green, 1 - exp(-world.grains.sample(place / spots.across, mip_level: 1).r))
 }

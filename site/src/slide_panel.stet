@@ -1,5 +1,6 @@
 import icons { Icon }
 import ./easel { Surface }
+import ./plates { Plate }
 import ./slide { Slide }
 import ./studio
 
@@ -19,6 +20,13 @@ pub view SlidePanel() {
           <Icon name={icons.undo_2}/>"Undo"
         </button>
       </div>
+    </div>
+    <div class="plates" role="group" aria-label="Ready-made slides">
+      for plate in Plate.all {
+        <button class="small" on.click={studio.change_slide(plate.sketch().to_slide())}>
+          {plate.label}
+        </button>
+      }
     </div>
   </section>
 }

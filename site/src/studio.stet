@@ -4,12 +4,12 @@ import extra/undo
 import ./cell { Cell }
 import ./darkroom { Darkroom, Order }
 import ./lamp { Lamp }
-import ./plates
+import ./plates { Plate }
 import ./slide { Slide }
 import ./snapshot { Census, Snapshot }
 
 pub var setting = Lamp {}
-pub var slide = plates.fern()
+pub var slide = Plate.fern.sketch().to_slide()
 
 // This counts the changes to the slide, so that its picture is only made again when it has to be.
 pub var slide_version = 0
