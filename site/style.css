@@ -39,7 +39,7 @@ canvas { display: block; width: 100%; }
 .shelf canvas { border-radius: 4px; }
 
 .beside { display: grid; grid-template-columns: 10rem 1fr; gap: 0.6rem; align-items: center; }
-.actions { display: grid; gap: 0.2rem; }
+.actions { display: grid; gap: 0.4rem; }
 .actions button { justify-content: start; }
 
 .plates { display: flex; gap: 0.25rem; }
@@ -70,6 +70,14 @@ figcaption { margin: 0; font-size: 1em; color: var(--muted-foreground); }
 .thoughts .bars div:last-child { opacity: 0.7; }
 .thoughts .latest .bars { border-color: #f0482c; }
 .thoughts .energy .bars div { background: var(--tone); opacity: 1; }
+
+.line { display: flex; gap: 0.6rem; padding: 0.5rem 0.2rem 0.3rem; overflow-x: auto; background: linear-gradient(#7d7361, #7d7361) 0 3px / 100% 1px no-repeat; }
+.line button { position: relative; flex: none; width: 3.6rem; padding: 0; rotate: -2deg; }
+.line button:nth-child(even) { rotate: 2.5deg; }
+.line button::before { content: ""; position: absolute; inset: -0.5rem 46% auto; height: 0.8rem; background: #b48a52; }
+.line img, .viewer img { display: block; width: 100%; aspect-ratio: 1; }
+dialog.viewer { width: min(92vw, 100dvh - 8rem); max-width: none; }
+.viewer .row { margin-top: 1rem; }
 
 .easel { grid-area: easel; display: grid; gap: 0.6rem; align-content: center; justify-items: center; }
 .dish { position: relative; width: min(100%, max(100dvh - 8.5rem, 18rem)); }

@@ -1,5 +1,7 @@
 // The page: the dish in the middle, with the rest of the bench on either side.
 import site
+import widgets/toasts
+import ./drying_line { DryingLine }
 import ./easel { Easel }
 import ./lamp_panel { LampPanel }
 import ./microscope_panel { MicroscopePanel }
@@ -15,7 +17,8 @@ view Page() {
       <p>"Each speck is an alga with one eye, looking for light that suits it."</p>
     </header>
     <Easel/>
-    <div class="shelf left"><SlidePanel/><LampPanel/></div>
+    <div class="shelf left"><SlidePanel/><LampPanel/><DryingLine/></div>
     <div class="shelf right"><PrintPanel/><MicroscopePanel/></div>
+    <toasts.ToastList/>
   </main>
 }

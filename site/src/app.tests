@@ -1,5 +1,5 @@
 import shading { Vec2, vec2 }
-import test_tabs { BrowserTab, css, open_tab, wait }
+import test_tabs { BrowserTab, becomes_true, css, open_tab, wait }
 import ./visit {
   color_near, colors_in, drag_across, is_dark, is_lamplit, is_leaf_green, is_paper, is_printed,
   open_page, redraw, redraw_on_new_gpu,
@@ -186,4 +186,26 @@ test "a ready-made slide replaces the fern" {
   redraw(tab)
   expect is_dark(color_near(tab, "#slide", ferns_stalk))
   for wing in [vec2(70, 80), vec2(122, 80)] { expect is_lamplit(color_near(tab, "#slide", wing)) }
+}
+
+test "a print that's hung up can be looked at and saved, and the dish starts afresh" {
+  set_time_limit(5m)
+  tab = open_page()
+  expect tab.is_disabled("Hang up")
+  wait(4s)
+  tab.click("Settle")
+  wait(6s)
+  settled = figures(tab)[1]
+  redraw_on_new_gpu(tab)
+  tab.click("Hang up")
+  redraw(tab)
+  expect becomes_true(10s, () => figures(tab) == [48_000, 0, 48_000])
+  redraw(tab)
+  expect is_paper(color_near(tab, "#print", ferns_stalk))
+  tab.click("Print 1")
+  expect tab.is_visible("No. 1: {settled.with_commas()} cells on paper")
+  tab.click("Save")
+  wait(1s)
+  [saved] = tab.downloads() else panic("one file was saved")
+  expect saved.name == "algae-print-1.png" and saved.body.starts_with([0x89, 'P', 'N', 'G'])
 }

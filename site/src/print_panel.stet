@@ -18,6 +18,10 @@ pub view PrintPanel() {
         <button class="primary" on.click={studio.order(:settle)}>
           <Icon name={icons.arrow_down_to_line}/>"Settle"
         </button>
+        <button disabled={studio.census.settled == 0} on.click={player.hang_up_print()}>
+          <Icon name={icons.paperclip}/>"Hang up"
+        </button>
+        <small class="muted">"A third of the fed cells sink each time."</small>
       </div>
     </div>
     <Count census={studio.census}/>

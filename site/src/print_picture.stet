@@ -1,26 +1,45 @@
 // The print, as it looks in daylight: green grains on a sheet of rag paper.
 import browser
-import graphics { Frame }
+import graphics { Frame, RenderPass, Texture }
 import shading { Rgb, Vec2, black, exp, noise, rgb, smoothstep, vec2 }
 import ./dish_picture { camera }
-import ./scene { Scene }
 import ./spots
 
 // How strongly dried chlorophyll absorbs red, green and blue.
-const absorption = rgb(1.55, 0.62, 1.9)
+const absorption = rgb(1.6, 0.75, 1.85)
 
-pub fn draw(canvas: HTMLCanvasElement, world: Scene) {
-  Frame.new(canvas).render_to_screen(black, (edit pass) => {
-    pass.camera = camera
-    pass.fill(pixel => {
-      place = pixel.position_2d()
-      uv = place / spots.across
+const saved_pixels = 1200
 
-      // Some pigment bleeds out of the grains, and soaks unevenly into the paper round them.
-      bleed = world.grains.sample(uv, mip_level: 3.2).r * (0.3 + noise(place * 0.6) * 0.4)
-      pigment = pixel.sample(world.grains, uv).r + bleed + tide_mark(place)
-      paper(place) * (absorption * -pigment).map(exp)
-    })
+pub fn draw(canvas: HTMLCanvasElement, grains: Texture) {
+  Frame.new(canvas).render_to_screen(black, (edit pass) => paint(edit pass, grains))
+}
+
+pub fn to_png(grains: Texture) -> Blob {
+  sheet = graphics.create_texture_by_drawing(
+    saved_pixels,
+    saved_pixels,
+    black.opaque(),
+    (edit pass) => paint(edit pass, grains),
+  )
+  var bytes = List<u8>()
+  for pixel in await sheet.read() { bytes.put_le32(pixel) }
+
+  canvas = OffscreenCanvas(saved_pixels, saved_pixels)
+  pen = canvas.get_context("2d") else panic("a new canvas has a 2D context")
+  pen.put_image_data(ImageData(Uint8ClampedArray(bytes), saved_pixels), 0, 0)
+  await canvas.convert_to_blob(type: "image/png")
+}
+
+fn paint(edit pass: RenderPass, grains: Texture) {
+  pass.camera = camera
+  pass.fill(pixel => {
+    place = pixel.position_2d()
+    uv = place / spots.across
+
+    // Some pigment bleeds out of the grains, and soaks unevenly into the paper round them.
+    bleed = grains.sample(uv, mip_level: 3.2).r * (0.3 + noise(place * 0.6) * 0.4)
+    pigment = pixel.sample(grains, uv).r + bleed + tide_mark(place)
+    paper(place) * (absorption * -pigment).map(exp)
   })
 }
 

@@ -1,0 +1,58 @@
+// The finished prints, which hang on a line until the page is closed.
+import browser
+import graphics { Texture }
+import icons { Icon }
+import widgets/dialog
+import widgets/toasts
+import ./print_picture
+
+data Print { key number: Int, file: File, cells: Int }
+
+// The newest comes first.
+var prints = List<Print>()
+
+// Returns false if the browser couldn't make a picture of the print.
+pub fn hang(grains: Texture, cells: Int) -> Bool {
+  picture = await print_picture.to_png(grains) catch _ {
+    toasts.show("The print couldn't be lifted out, so it's still in the dish.", kind: :error)
+    return false
+  }
+
+  number = @prints.size + 1
+  file = File([picture], "algae-print-{number}.png", type: "image/png")
+  @prints.insert(0, Print { number, file, cells })
+  true
+}
+
+pub view DryingLine() {
+  var open: Print? = none
+
+  <section aria-labelledby="line-title">
+    <h2 id="line-title">"Drying line"</h2>
+    if @prints.is_empty() {
+      <p class="muted">"Let some cells settle, and then hang up the print."</p>
+    } else {
+      <div class="line">
+        for print in @prints {
+          <button class="plain" aria-label="Print {print.number}" on.click={@open = print}>
+            <img file={print.file} alt=""/>
+          </button>
+        }
+      </div>
+    }
+    if @open is some(print) { <Viewer print={print} on.close={@open = none}/> }
+  </section>
+}
+
+view Viewer(print: Print, on.close) {
+  <dialog.Dialog class="viewer" aria-label="A finished print" on.close={on.close()}>
+    <img file={print.file} alt="Green grains on cream paper."/>
+    <div class="row">
+      <p>"No. {print.number}: {print.cells.with_commas()} cells on paper"</p>
+      <button class="end" on.click={on.close()}>"Close"</button>
+      <button class="primary" on.click={Files.download(print.file)}>
+        <Icon name={icons.download}/>"Save"
+      </button>
+    </div>
+  </dialog.Dialog>
+}
