@@ -188,6 +188,20 @@ test "a ready-made slide replaces the fern" {
   for wing in [vec2(70, 80), vec2(122, 80)] { expect is_lamplit(color_near(tab, "#slide", wing)) }
 }
 
+fn choose_photo(tab: BrowserTab, bytes: [u8]) {
+  tab.add_file("photo.png", "image/png", bytes)
+  tab.type(css("input[type=file]"), "photo.png")
+  wait(500ms)
+}
+
+test "a file that isn't a picture leaves the slide as it was" {
+  set_time_limit(5m)
+  tab = open_page()
+  choose_photo(tab, "not a picture")
+  expect tab.is_visible("That file isn't a picture that this browser can read.")
+  expect tab.is_disabled("Undo")
+}
+
 test "a print that's hung up can be looked at and saved, and the dish starts afresh" {
   set_time_limit(5m)
   tab = open_page()
@@ -197,8 +211,8 @@ test "a print that's hung up can be looked at and saved, and the dish starts afr
   wait(6s)
   settled = figures(tab)[1]
   redraw_on_new_gpu(tab)
+  tab.set_gpu_drawing(true)
   tab.click("Hang up")
-  redraw(tab)
   expect becomes_true(10s, () => figures(tab) == [48_000, 0, 48_000])
   redraw(tab)
   expect is_paper(color_near(tab, "#print", ferns_stalk))
@@ -208,4 +222,11 @@ test "a print that's hung up can be looked at and saved, and the dish starts afr
   wait(1s)
   [saved] = tab.downloads() else panic("one file was saved")
   expect saved.name == "algae-print-1.png" and saved.body.starts_with([0x89, 'P', 'N', 'G'])
+
+  // Read back as a slide, the saved picture is dark where the fern was, and bright elsewhere.
+  tab.click("Close")
+  choose_photo(tab, saved.body)
+  redraw(tab)
+  expect color_near(tab, "#slide", ferns_stalk).r < 140
+  expect color_near(tab, "#slide", open_water).r > 220
 }

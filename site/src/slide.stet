@@ -12,6 +12,21 @@ pub fn Slide.painted(clarity_at: fn(Vec2) -> F32) -> Slide {
   Slide { clarity: List.filled_by(spots.count, spot => to_byte(clarity_at(spots.middle_of(spot)))) }
 }
 
+// Each pixel has four bytes, which begin with red, green and blue. The darkest becomes whole soot
+// and the brightest clear glass. Middle tones are darkened, since there are too few cells to fill
+// them all.
+pub fn Slide.of_pixels(bytes: [u8]) -> Slide {
+  require bytes.size == 4 * spots.count
+
+  levels = List.filled_by(spots.count, spot => {
+    3 * Int(bytes[4 * spot]) + 6 * Int(bytes[4 * spot + 1]) + bytes[4 * spot + 2]
+  })
+
+  (darkest, brightest) = (levels.min() else 0, levels.max() else 0)
+  range = F32(max(brightest - darkest, 1))
+  Slide { clarity: levels.map(level => to_byte((F32(level - darkest) / range).powi(2))) }
+}
+
 fn to_byte(clarity: F32) -> u8 { u8((clarity * 255 + 0.5).to_int_clamped(0, 255)) }
 
 pub fn Slide.inverted(self) -> Slide { Slide { clarity: @clarity.map(level => 255 - level) } }

@@ -24,3 +24,12 @@ test "a stroke from anywhere touches just the spots that are near it" (x: i16, y
     expect beyond.abs() < 0.6 or level == (if beyond < 0 { 255 } else { 0 })
   }
 }
+
+fn grays(level_at: fn(Int) -> u8) -> List<u8> {
+  List.filled_by(4 * spots.count, k => level_at(k / 4))
+}
+
+test "a dull photograph is stretched from soot to clear glass, and a blank one is all soot" {
+  expect Slide.of_pixels(grays(spot => u8(100 + spot % 3 * 20))).clarity[..3] == [0, 64, 255]
+  expect Slide.of_pixels(grays(_ => 200)) == Slide.smoked()
+}

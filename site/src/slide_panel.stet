@@ -1,8 +1,21 @@
 import icons { Icon }
+import uploads
+import widgets/toasts
 import ./easel { Surface }
+import ./photo
 import ./plates { Plate }
 import ./slide { Slide }
 import ./studio
+
+action open_photo(file: File) {
+  restart if running
+
+  if await photo.to_slide(file) is some(made) {
+    studio.change_slide(made)
+  } else {
+    toasts.show("That file isn't a picture that this browser can read.", kind: :error)
+  }
+}
 
 pub view SlidePanel() {
   <section aria-labelledby="slide-title">
@@ -16,6 +29,14 @@ pub view SlidePanel() {
         <button class="ghost small" on.click={studio.change_slide(studio.slide.inverted())}>
           <Icon name={icons.contrast}/>"Invert"
         </button>
+        <uploads.FileButton
+          class="ghost small"
+          accept="image/*"
+          multiple={false}
+          on.files={for file in value { open_photo(file) }}
+        >
+          <Icon name={icons.image}/>"Photo"
+        </uploads.FileButton>
         <button class="ghost small" disabled={not studio.can_undo} on.click={studio.undo_drawing()}>
           <Icon name={icons.undo_2}/>"Undo"
         </button>
