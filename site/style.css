@@ -85,7 +85,9 @@ dialog.viewer { width: min(92vw, 100dvh - 8rem); max-width: none; }
 .tools { justify-content: center; }
 .brush { display: flex; align-items: center; gap: 0.5rem; }
 .brush input { width: 6rem; }
-.caption { min-height: 1.5em; margin: 0; text-align: center; color: var(--muted-foreground); }
+.caption { display: flex; flex-wrap: wrap; gap: 0 0.8rem; align-items: baseline; justify-content: center; min-height: 1.8rem; text-align: center; }
+.caption p { margin: 0; color: var(--muted-foreground); }
+#remark { font: italic 1.1rem var(--font-heading); color: var(--lamp); }
 
 .surface { position: relative; }
 .surface canvas { aspect-ratio: 1; touch-action: none; cursor: crosshair; }

@@ -14,7 +14,9 @@ view Page() {
   <main class="darkroom dark">
     <header>
       <h1>"A Photograph That Swims"</h1>
-      <p>"Each speck is an alga with one eye, looking for light that suits it."</p>
+      <p>
+        "Each speck is an alga with one eye, looking for light that suits it. Draw on the dish."
+      </p>
     </header>
     <Easel/>
     <div class="shelf left"><SlidePanel/><LampPanel/><DryingLine/></div>

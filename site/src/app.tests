@@ -230,3 +230,24 @@ test "a print that's hung up can be looked at and saved, and the dish starts afr
   expect color_near(tab, "#slide", ferns_stalk).r < 140
   expect color_near(tab, "#slide", open_water).r > 220
 }
+
+test "the artist flickers the lamp, and steps aside when the visitor draws" {
+  set_time_limit(5m)
+  tab = open_page()
+  wait(14s)
+  expect tab.has_text(css("#remark"), "the lamp flickers") and tab.value("Flicker") == "2.5"
+  drag_across(tab, "#dish", open_water, open_water)
+  expect tab.value("Flicker") == "0" and tab.is_visible("Watch the artist")
+
+  // By now, the artist would have let some cells settle.
+  wait(20s)
+  expect figures(tab) == [48_000, 0, 48_000]
+}
+
+test "left alone, the artist hangs up four prints and then stops" {
+  set_time_limit(10m)
+  tab = open_page()
+  expect becomes_true(5m, () => tab.is_visible("Watch the artist"))
+  expect tab.count(css(".line img")) == 4
+  expect figures(tab) == [60_000, 0, 60_000]
+}

@@ -1,6 +1,7 @@
 // The dish with the tools under it, and the surface that both it and the slide are drawn on.
 import browser
 import icons { Icon }
+import ./artist
 import ./dish
 import ./hand { Tool }
 import ./player { Picture }
@@ -23,8 +24,16 @@ pub view Easel() {
         <p class="alert">"This page needs a browser with WebGPU."</p>
       }
     </div>
+    <div class="caption">
+      if artist.is_working {
+        <p id="remark" role="status">{artist.remark}</p>
+        <button class="link" on.click={artist.step_aside()}>"Take over"</button>
+      } else {
+        <p role="status">{@caption}</p>
+        <button class="link" on.click={artist.start()}>"Watch the artist"</button>
+      }
+    </div>
     <Tools/>
-    <p class="caption" role="status">{@caption}</p>
   </section>
 }
 
@@ -45,6 +54,9 @@ pub view Surface(picture: Picture, label: Str) {
     <svg viewBox="-4 -4 200 200" aria-hidden="true">
       if picture == :dish and studio.subject is some(subject) {
         <circle class="lens" cx={F64(subject.at.x)} cy={F64(subject.at.y)} r="2.5"/>
+      }
+      if artist.place is some(at) {
+        <circle class="reach" cx={F64(at.x)} cy={F64(at.y)} r="4"/>
       }
       if hand.place is some(at) {
         <circle class="reach" cx={F64(at.x)} cy={F64(at.y)} r={hand.reach}/>

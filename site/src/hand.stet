@@ -1,5 +1,6 @@
 // The artist's hand: the tool that it holds, and what that does as it's moved over the dish.
 import shading { Vec2, vec2 }
+import ./artist
 import ./closeup
 import ./darkroom
 import ./dish_picture { camera }
@@ -40,13 +41,17 @@ task keep_pouring {
   }
 }
 
-pub fn pick_up(chosen: Tool) { @tool = chosen }
+pub fn pick_up(chosen: Tool) {
+  if chosen != :follow { artist.step_aside() }
+  @tool = chosen
+}
 
 pub fn resize_brush(radius: F64) { @brush_radius = radius }
 
 pub fn press(event: PointerEvent) {
   if event.button != 0 or @pressing is not none { return }
 
+  if @tool != :follow { artist.step_aside() }
   at = place_of(event)
   (@pressing, @place) = (event.id, at)
   match @tool {

@@ -1,3 +1,4 @@
+import ./artist
 import ./lamp { Lamp }
 import ./studio
 
@@ -15,7 +16,7 @@ pub view LampPanel() {
         max="4"
         step="0.25"
         value={studio.setting.stops}
-        on.input={studio.set_lamp(Lamp { ..studio.setting, stops: value })}
+        on.input={adjust(Lamp { ..studio.setting, stops: value })}
       />
     </div>
     <div class="dial">
@@ -28,11 +29,16 @@ pub view LampPanel() {
         max="3"
         step="0.1"
         value={studio.setting.hertz}
-        on.input={studio.set_lamp(Lamp { ..studio.setting, hertz: value })}
+        on.input={adjust(Lamp { ..studio.setting, hertz: value })}
       />
     </div>
     <p id="forecast" class="note">{forecast(studio.setting)}</p>
   </section>
+}
+
+fn adjust(next: Lamp) {
+  artist.step_aside()
+  studio.set_lamp(next)
 }
 
 fn rate(hertz: F64) -> Text {

@@ -1,11 +1,12 @@
 import browser
 import icons { Icon }
+import ./artist
 import ./player
 import ./snapshot { Census }
 import ./studio
 
 pub view PrintPanel() {
-  <section aria-labelledby="print-title">
+  <section aria-labelledby="print-title" on.click={artist.step_aside()}>
     <h2 id="print-title">"Print"</h2>
     <div class="beside">
       <canvas

@@ -1,6 +1,7 @@
 import icons { Icon }
 import uploads
 import widgets/toasts
+import ./artist
 import ./easel { Surface }
 import ./photo
 import ./plates { Plate }
@@ -18,7 +19,7 @@ action open_photo(file: File) {
 }
 
 pub view SlidePanel() {
-  <section aria-labelledby="slide-title">
+  <section aria-labelledby="slide-title" on.click={artist.step_aside()}>
     <h2 id="slide-title">"Slide"</h2>
     <div class="beside">
       <Surface picture={:slide} label="The slide of smoked glass that the lamp shines through."/>

@@ -17,6 +17,7 @@ pub var slide_version = 0
 var history = undo.History<Slide>.new(max_steps: 50)
 pub live can_undo = @history.can_undo()
 
+pub var ticks_so_far = 0
 pub var census = Census {}
 
 // The cell that the microscope is following.
@@ -35,6 +36,7 @@ pub fn advance(edit room: Darkroom, ticks: Int, grains_drawn: Size) -> Snapshot 
   for next in @orders { room.obey(next) }
   @orders.clear()
   for _ in 0..ticks { room.tick(@setting) }
+  @ticks_so_far += ticks
   latest = room.snapshot(grains_drawn)
   @census = latest.census
   @subject = latest.closeup?.subject
