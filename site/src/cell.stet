@@ -83,6 +83,9 @@ pub fn Cell.has_landed(self) -> Bool { @is_sinking and @depth == floor_depth }
 
 // Lives for one tick on the light that has just fallen.
 pub fn Cell.live(edit self, edit rng: Rng) {
+  // A cell gains no more energy than the light that it absorbed.
+  claim @mind.energy <= old @mind.energy + old @absorbed
+
   if @is_sinking {
     (@speed, @depth) = (0, min(@depth + slowest_sinking + @id.floor_mod(16), floor_depth))
     return
@@ -125,4 +128,25 @@ pub fn Cell.move_by(edit self, step: Vec2) {
   outward = (@at - spots.center).normalize_or_zero()
   @at = spots.center + outward * spots.dish_radius
   @heading -= outward * (2 * max(@heading.dot(outward), 0))
+}
+
+// Put a swimming cell anywhere else, at any depth and on any heading, with the same light on it and
+// the same knocks from the water. It thinks the same, and swims, turns and dives just as hard.
+pub proof fn steers_alike_anywhere(
+  here: Cell,
+  id: Int,
+  at: Vec2,
+  depth: Depth,
+  heading: Vec2,
+  rng: Rng,
+) {
+  spec a = after_living(here, rng)
+  spec b = after_living(Cell { ..here, id, at, depth, heading }, rng)
+  claim identical((a.mind, a.speed, a.veer, a.dive), (b.mind, b.speed, b.veer, b.dive))
+}
+
+spec fn after_living(cell: Cell, rng: Rng) -> Cell {
+  var later = cell, water = rng
+  later.live(edit water)
+  later
 }
