@@ -6,6 +6,7 @@
   --font-size: 14px;
   --font-heading: "Iowan Old Style", Palatino, Georgia, serif;
   --bench: #0b0f0d;
+  --shelf: clamp(17.5rem, min(20vw, 37dvh), 25rem);
   --line: #222b26;
   --lamp: #ffdfa2;
 }
@@ -16,7 +17,7 @@ canvas { display: block; width: 100%; }
 /* The dish is in the middle, with a shelf on either side. */
 .darkroom {
   display: grid;
-  grid-template: "title easel right" auto "left easel right" 1fr / 17rem minmax(0, 1fr) 18rem;
+  grid-template: "title easel right" auto "left easel right" 1fr / var(--shelf) minmax(0, 1fr) var(--shelf);
   gap: 1rem 1.5rem;
   box-sizing: border-box;
   min-height: 100dvh;
@@ -38,7 +39,7 @@ canvas { display: block; width: 100%; }
 .shelf p { margin: 0; }
 .shelf canvas { border-radius: 4px; }
 
-.beside { display: grid; grid-template-columns: 10rem 1fr; gap: 0.6rem; align-items: center; }
+.beside { display: grid; grid-template-columns: 57% 1fr; gap: 0.6rem; align-items: center; }
 .actions { display: grid; gap: 0.4rem; }
 .actions button { justify-content: start; }
 
@@ -79,11 +80,11 @@ figcaption { margin: 0; font-size: 1em; color: var(--muted-foreground); }
 dialog.viewer { width: min(92vw, 100dvh - 8rem); max-width: none; }
 .viewer .row { margin-top: 1rem; }
 
-.easel { grid-area: easel; display: grid; gap: 0.6rem; align-content: center; justify-items: center; }
-.dish { position: relative; width: min(100%, max(100dvh - 8.5rem, 18rem)); }
+.easel { grid-area: easel; position: sticky; top: 1rem; align-self: start; display: grid; grid-template-columns: minmax(0, 1fr); gap: 0.6rem; justify-items: center; }
+.dish { position: relative; width: min(100%, max(100dvh - 7.5rem, 18rem)); }
 .dish .alert { position: absolute; inset: 45% 15% auto; }
 .tools { justify-content: center; }
-.brush { display: flex; align-items: center; gap: 0.5rem; }
+.tools .brush { display: flex; align-self: center; align-items: center; gap: 0.5rem; }
 .brush input { width: 6rem; }
 .caption { display: flex; flex-wrap: wrap; gap: 0 0.8rem; align-items: baseline; justify-content: center; min-height: 1.8rem; text-align: center; }
 .caption p { margin: 0; color: var(--muted-foreground); }
@@ -98,8 +99,15 @@ dialog.viewer { width: min(92vw, 100dvh - 8rem); max-width: none; }
 
 @media (max-width: 62rem) {
   .darkroom { grid-template: "title title" "easel easel" "left right" / 1fr 1fr; }
+  .easel { position: static; }
 }
 
+/* On a phone, the dish stays in view while the controls scroll under it. */
 @media (max-width: 40rem) {
-  .darkroom { grid-template: "title" "easel" "left" "right" / minmax(0, 1fr); padding: 1rem; }
+  .darkroom { display: flex; flex-direction: column; padding: 1rem; }
+  .easel { display: contents; }
+  .dish { position: sticky; top: 0; z-index: 1; width: auto; margin-inline: -1rem; background: var(--bench); }
+  .dish .surface { width: min(100%, 46dvh); margin-inline: auto; }
+  .caption { min-height: 4.5rem; align-content: center; }
+  .tools button { padding-inline: 0.4rem; }
 }

@@ -1,17 +1,31 @@
 // The page: the dish in the middle, with the rest of the bench on either side.
 import site
+import widgets/shortcuts
 import widgets/toasts
+import ./artist
 import ./drying_line { DryingLine }
 import ./easel { Easel }
 import ./lamp_panel { LampPanel }
 import ./microscope_panel { MicroscopePanel }
 import ./print_panel { PrintPanel }
 import ./slide_panel { SlidePanel }
+import ./studio
 
 const config = site.Config { wasm: ["site/src/darkroom"] }
 
 view Page() {
-  <main class="darkroom dark">
+  var listener = shortcuts.Listener()
+  live commands = [shortcuts.Command { id: 0, label: "Undo", keys: "mod+z" }]
+
+  fn undo() {
+    artist.step_aside()
+    studio.undo_drawing()
+  }
+
+  <main
+    class="darkroom dark"
+    on.keydown={if @listener.press(event, @commands) is not none { undo() }}
+  >
     <header>
       <h1>"A Photograph That Swims"</h1>
       <p>

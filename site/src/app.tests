@@ -1,4 +1,4 @@
-import shading { Vec2, vec2 }
+import shading { Rgb, Vec2, vec2 }
 import test_tabs { BrowserTab, becomes_true, css, open_tab, wait }
 import ./visit {
   color_near, colors_in, drag_across, is_dark, is_lamplit, is_leaf_green, is_paper, is_printed,
@@ -55,7 +55,7 @@ test "the slide can be inverted and sooted, and Undo takes back a whole stroke" 
   tab.click("Undo")
   redraw(tab)
   expect is_lamplit(color_near(tab, "#slide", open_water))
-  tab.click("Undo")
+  tab.press("ctrl+z")
   expect tab.is_disabled("Undo")
 }
 
@@ -133,6 +133,10 @@ fn lens(tab: BrowserTab) -> Vec2 {
   vec2(F32(x), F32(y))
 }
 
+fn subjects_colors(tab: BrowserTab) -> List<Rgb> {
+  colors_in(tab, "#microscope", vec2(0.43, 0.39), vec2(0.57, 0.61), 12)
+}
+
 test "the microscope shows the cell that was touched, with its eyespot, among its neighbors" {
   set_time_limit(5m)
   tab = open_page()
@@ -142,12 +146,16 @@ test "the microscope shows the cell that was touched, with its eyespot, among it
   redraw(tab)
   expect (lens(tab) - ferns_heart).length() < 2
   expect tab.texts(css("#doing")) == ["Content. It idles where it is."]
-  body = colors_in(tab, "#microscope", vec2(0.43, 0.39), vec2(0.57, 0.61), 12)
+  body = subjects_colors(tab)
   expect body.count(is_leaf_green) > 20
-  expect body.any(color => color.r > color.g + 15 and color.b < 110)
   around = colors_in(tab, "#microscope", vec2(0.05, 0.05), vec2(0.35, 0.95), 8)
     + colors_in(tab, "#microscope", vec2(0.65, 0.05), vec2(0.95, 0.95), 8)
   expect around.count(color => color.g > color.r + 5 and color.g > color.b + 20) > 10
+
+  // The eyespot is faint while it's underneath, so this looks again half a roll later.
+  wait(100ms)
+  redraw(tab)
+  expect (body + subjects_colors(tab)).any(color => color.r > color.g + 60)
 }
 
 test "a hungry cell hurries through the dark, unless it's in slow motion" {
@@ -174,7 +182,7 @@ test "from the side, the light is bright above the cells and dimmer below them" 
   above = colors_in(tab, "#slice", vec2(0.48, 0.02), vec2(0.52, 0.06), 4)
   among = colors_in(tab, "#slice", vec2(0.45, 0.13), vec2(0.55, 0.35), 8)
   below = colors_in(tab, "#slice", vec2(0.48, 0.8), vec2(0.52, 0.88), 4)
-  expect above.all(is_lamplit) and among.any(is_leaf_green)
+  expect above.all(is_lamplit) and among.any(color => color.g > 150 and color.g > color.r + 60)
   expect below.all(color => color.r < 140)
   expect colors_in(tab, "#slice", vec2(0.05, 0.02), vec2(0.25, 0.06), 3).all(is_dark)
 }
@@ -250,4 +258,13 @@ test "left alone, the artist hangs up four prints and then stops" {
   expect becomes_true(5m, () => tab.is_visible("Watch the artist"))
   expect tab.count(css(".line img")) == 4
   expect figures(tab) == [60_000, 0, 60_000]
+}
+
+test "on a phone, nothing is too wide, and the dish stays in view" {
+  set_time_limit(5m)
+  tab = open_page()
+  tab.resize(360, 740)
+  expect not tab.overflows_horizontally(css("html"))
+  tab.click("Slow motion")
+  expect tab.bounding_box(css("#dish")).y >= 0
 }

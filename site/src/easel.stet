@@ -82,6 +82,7 @@ view Tools() {
         min="1"
         max="12"
         step="0.5"
+        disabled={hand.tool is not :wipe | :soot}
         value={hand.brush_radius}
         on.input={hand.resize_brush(value)}
       />

@@ -2,7 +2,7 @@
 // shadow on everything under it.
 import browser
 import graphics { Frame }
-import shading { Camera2d, Quad, Rgb, Rgba, Vec2, black, fract, gray, rgb, smoothstep, vec2 }
+import shading { Camera2d, Quad, Rgb, Rgba, Vec2, black, fract, rgb, smoothstep, vec2 }
 import ./closeup { slice_width }
 import ./light
 import ./scene { Scene, lamp_color, pigment }
@@ -12,8 +12,8 @@ import ./spots
 // This is how deep the water is drawn, in spots, and the camera adds a margin above and below.
 const water_depth: F32 = 8
 
-// A shadow is drawn as though it had been cast twice, or one cell's would be too faint to see.
-const shadow = (1 - 1 / F32(light.absorbed_divisor)).powi(2)
+// A shadow is drawn green, and as though it had been cast twice, or it would be too faint to see.
+const shadow = rgb(0.9, 1.1, 0.8) * (1 - 1 / F32(light.absorbed_divisor)).powi(2)
 
 pub fn draw(canvas: HTMLCanvasElement, world: Scene) {
   Frame.new(canvas).render_to_screen(black, (edit pass) => {
@@ -23,7 +23,7 @@ pub fn draw(canvas: HTMLCanvasElement, world: Scene) {
     }
 
     pass.fill(pixel => beam(world, pixel.position_2d()))
-    pass.draw_quads(world.slice, :multiply, shadow_quad, (_, _) => gray(shadow).opaque())
+    pass.draw_quads(world.slice, :multiply, shadow_quad, (_, _) => shadow.opaque())
     pass.fill_with_alpha(:alpha, pixel => paper(world, pixel.position_2d()))
     pass.draw_quads(
       world.slice,

@@ -6,6 +6,9 @@ const spots_per_node = 4
 const nodes_across = spots.across / spots_per_node + 1
 
 pub const rod_reach: F32 = 14
+
+// The speed that the water gains, for each spot that the rod moves.
+const grip: F32 = 0.1
 const kept_per_tick: F32 = 0.95
 const ticks_to_calm = 120
 
@@ -25,7 +28,7 @@ pub fn Current.stir(edit self, from: Vec2, to: Vec2) {
     rod = from.mix(to, (F32(piece) + 0.5) / F32(pieces))
     for node in 0..@flow.size {
       place = vec2(F32(node % nodes_across), F32(node / nodes_across)) * spots_per_node
-      @flow[node] += wake(place - rod, (to - from) * (0.07 / F32(pieces)))
+      @flow[node] += wake(place - rod, (to - from) * (grip / F32(pieces)))
     }
   }
 
