@@ -1,8 +1,9 @@
+import math { tau }
 import shading { Rgb, Vec2, vec2 }
 import test_tabs { BrowserTab, becomes_true, css, open_tab, wait }
 import ./visit {
-  color_near, colors_in, drag_across, is_dark, is_lamplit, is_leaf_green, is_paper, is_printed,
-  open_page, redraw, redraw_on_new_gpu,
+  color_in, color_near, colors_in, drag_across, fed_cells_in, is_dark, is_lamplit, is_pale,
+  is_leaf_green, is_paper, is_printed, open_page, redraw, redraw_on_new_gpu,
 }
 
 with test_tabs
@@ -41,6 +42,20 @@ test "a line that's drawn on the dish shows on the slide, and the cells gather o
   expect is_dark(color_near(tab, "#slide", mirrored))
   expect is_leaf_green(color_near(tab, "#dish", on_line))
   expect is_dark(color_near(tab, "#dish", mirrored))
+  expect tab.attribute(css(".dish .reach"), "r") == "6"
+}
+
+test "flicker spreads fed cells out beyond a line's edges" {
+  set_time_limit(5m)
+  tab = open_page()
+  tab.click("Blank")
+  tab.type("Brush", "12")
+  drag_across(tab, "#dish", vec2(30, 96), vec2(160, 96))
+  wait(6s)
+  expect fed_cells_in(tab, vec2(0.3, 0.575), vec2(0.7, 0.59)) < 5
+  tab.type("Flicker", "2.5")
+  wait(4s)
+  expect fed_cells_in(tab, vec2(0.3, 0.575), vec2(0.7, 0.59)) > 20
 }
 
 test "the slide can be inverted and sooted, and Undo takes back a whole stroke" {
@@ -73,6 +88,8 @@ test "a fierce lamp drives the cells out of the light, and feeds those under the
   wait(4s)
   redraw(tab)
   expect is_lamplit(color_near(tab, "#dish", ferns_stalk))
+  amid_leaves = colors_in(tab, "#dish", vec2(0.3, 0.5), vec2(0.6, 0.7), 12)
+  expect amid_leaves.count(color => color.r > color.g + 15 and color.r > color.b + 110) > 20
 
   // The cells there are far apart, but they've turned from blue-green to green.
   under_soot = color_near(tab, "#dish", open_water)
@@ -90,11 +107,16 @@ test "settled cells make a print, which outlasts the slide and the GPU" {
   wait(6s)
   tab.click("Settle")
   tab.click("Blank")
+  redraw(tab)
+  expect colors_in(tab, "#dish", vec2(0.44, 0.75), vec2(0.475, 0.92), 12).any(is_pale)
   wait(6s)
   redraw_on_new_gpu(tab)
+  expect color_near(tab, "#dish", ferns_stalk).r > color_near(tab, "#dish", open_water).r + 10
   expect is_printed(color_near(tab, "#print", ferns_stalk))
   expect is_paper(color_near(tab, "#print", open_water))
   [swimming, settled, poured] = figures(tab) else panic("there are three figures")
+  (bar, its_part) = (tab.bounding_box(css(".census")), tab.bounding_box(css(".census .settled")))
+  expect (its_part.width / bar.width - F64(settled) / 48_000).abs() < 0.01
   expect settled > 5000 and swimming + settled == 48_000 and poured == 48_000
 }
 
@@ -111,20 +133,16 @@ test "cells are poured where the pointer is held, until the dish is full" {
   expect tab.is_visible("The dish is full. Let some cells settle, to make room.")
 }
 
-fn fed_cells_beside_fern(tab: BrowserTab) -> Int {
-  redraw(tab)
-  colors_in(tab, "#dish", vec2(0.74, 0.54), vec2(0.82, 0.6), 12).count(color => color.g > 100)
-}
-
 test "the rod drags fed cells out into the dark" {
   set_time_limit(5m)
   tab = open_page()
   wait(6s)
-  expect fed_cells_beside_fern(tab) < 2
+  (from, to) = (vec2(0.74, 0.54), vec2(0.82, 0.6))
+  expect fed_cells_in(tab, from, to) < 2
   tab.click("Stir")
   drag_across(tab, "#dish", vec2(60, 110), open_water)
   wait(1s)
-  expect fed_cells_beside_fern(tab) > 8
+  expect fed_cells_in(tab, from, to) > 8
 }
 
 fn lens(tab: BrowserTab) -> Vec2 {
@@ -152,6 +170,10 @@ test "the microscope shows the cell that was touched, with its eyespot, among it
     + colors_in(tab, "#microscope", vec2(0.65, 0.05), vec2(0.95, 0.95), 8)
   expect around.count(color => color.g > color.r + 5 and color.g > color.b + 20) > 10
 
+  // Its energy is drawn between the marks for hunger and overexposure, and it has seen light.
+  expect 5 < tab.bounding_box(css(".energy .bars div")).height < 26
+  expect tab.bounding_boxes(css(".bars div")).count(bar => bar.height > 12) >= 4
+
   // The eyespot is faint while it's underneath, so this looks again half a roll later.
   wait(100ms)
   redraw(tab)
@@ -164,6 +186,11 @@ test "a hungry cell hurries through the dark, unless it's in slow motion" {
   tab.click("Blank")
   wait(5s)
   expect tab.texts(css("#doing")) == ["Hungry. It turns to the brighter side."]
+  redraw(tab)
+
+  // Only the flagella reach this far from a cell that's alone in the dark.
+  beyond_body = List.filled_by(90, k => shading.direction(F32(k) * tau / 90) * vec2(0.14, 0.224))
+  expect beyond_body.any(offset => is_pale(color_in(tab, "#microscope", offset + 0.5)))
   start = lens(tab)
   wait(500ms)
   middle = lens(tab)

@@ -87,3 +87,6 @@ fn plot(setting: Lamp) -> Text {
 
   points.join(" ")
 }
+
+expect plot(Lamp {}).starts_with("0,12.0 1,12.0 ")
+expect plot(Lamp { stops: 4, hertz: 2.5 }).starts_with("0,4.0 1,2.4 2,1.5 3,1.2 4,1.5 ")

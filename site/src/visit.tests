@@ -66,17 +66,32 @@ pub fn is_paper(color: Rgb) -> Bool { color.r > 200 and color.g > 200 }
 
 pub fn is_printed(color: Rgb) -> Bool { color.r < 150 and color.g > max(color.r, color.b) + 20 }
 
-// The colors on a grid of `count` by `count` points, from one corner to another. Those are given as
-// parts of the canvas's width and height.
-pub fn colors_in(tab: BrowserTab, canvas: Str, from: Vec2, to: Vec2, count: Size) -> List<Rgb> {
+// `part` runs from (0, 0) at the canvas's top left to (1, 1).
+pub fn color_in(tab: BrowserTab, canvas: Str, part: Vec2) -> Rgb {
   box = tab.bounding_box(css(canvas))
+  color_at(tab, canvas, part * vec2(F32(box.width), F32(box.height)))
+}
+
+// The colors on a grid of `count` by `count` points, from one such part to another.
+pub fn colors_in(tab: BrowserTab, canvas: Str, from: Vec2, to: Vec2, count: Size) -> List<Rgb> {
   List.filled_by(count * count, k => {
-    part = from + (to - from) * vec2(F32(k % count), F32(k / count)) / F32(count - 1)
-    color_at(tab, canvas, part * vec2(F32(box.width), F32(box.height)))
+    color_in(
+      tab,
+      canvas,
+      from + (to - from) * vec2(F32(k % count), F32(k / count)) / F32(count - 1),
+    )
   })
+}
+
+// How many of 144 points in a patch of the dish show a cell that has fed.
+pub fn fed_cells_in(tab: BrowserTab, from: Vec2, to: Vec2) -> Int {
+  redraw(tab)
+  colors_in(tab, "#dish", from, to, 12).count(color => color.g > 100)
 }
 
 fn color_at(tab: BrowserTab, canvas: Str, pixel: Vec2) -> Rgb {
   color = tab.color_at(css(canvas), F64(pixel.x), F64(pixel.y))
   rgb(F32(color.r), F32(color.g), F32(color.b))
 }
+
+pub fn is_pale(color: Rgb) -> Bool { color.b > 150 and color.g > color.r }
