@@ -163,7 +163,7 @@ test "the microscope shows the cell that was touched, with its eyespot, among it
   drag_across(tab, "#dish", ferns_heart, ferns_heart)
   redraw(tab)
   expect (lens(tab) - ferns_heart).length() < 2
-  expect tab.texts(css("#doing")) == ["Content. It idles where it is."]
+  expect tab.texts(css("#doing")) == ["Content. It has stored enough light."]
   body = subjects_colors(tab)
   expect body.count(is_leaf_green) > 20
   around = colors_in(tab, "#microscope", vec2(0.05, 0.05), vec2(0.35, 0.95), 8)
@@ -221,6 +221,23 @@ test "a ready-made slide replaces the fern" {
   redraw(tab)
   expect is_dark(color_near(tab, "#slide", ferns_stalk))
   for wing in [vec2(70, 80), vec2(122, 80)] { expect is_lamplit(color_near(tab, "#slide", wing)) }
+}
+
+test "every cell can settle, and more can then be poured in" {
+  set_time_limit(5m)
+  tab = open_page()
+  tab.click("Blank")
+  tab.click("Invert")
+  wait(2s)
+  for _ in 0..40 { tab.click("Settle") }
+  wait(6s)
+  redraw(tab)
+  expect figures(tab) == [0, 48_000, 48_000] and tab.is_visible("No cell is swimming.")
+  expect is_lamplit(color_near(tab, "#dish", open_water))
+  tab.click("Pour")
+  drag_across(tab, "#dish", open_water, open_water)
+  redraw(tab)
+  expect figures(tab) == [300, 48_000, 48_300] and not tab.is_visible("No cell is swimming.")
 }
 
 fn choose_photo(tab: BrowserTab, bytes: [u8]) {

@@ -2,6 +2,7 @@
 import browser
 import graphics { Texture }
 import icons { Icon }
+import extra/zoomable { Zoomable }
 import widgets/dialog
 import widgets/toasts
 import ./print_picture
@@ -46,7 +47,9 @@ pub view DryingLine() {
 
 view Viewer(print: Print, on.close) {
   <dialog.Dialog class="viewer" aria-label="A finished print" on.close={on.close()}>
-    <img file={print.file} alt="Green grains on cream paper."/>
+    <Zoomable label="Print" most={3.0}>
+      <img file={print.file} alt="Green grains on cream paper."/>
+    </Zoomable>
     <div class="row">
       <p>"No. {print.number}: {print.cells.with_commas()} cells on paper"</p>
       <button class="end" on.click={on.close()}>"Close"</button>

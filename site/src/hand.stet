@@ -8,8 +8,8 @@ import ./studio
 import ./water
 
 pub table Tool | label: Str | hint: Str {
-  wipe         | "Wipe"     | "Draw on the dish to wipe soot off the slide, and let the light through."
-  soot         | "Soot"     | "Draw on the dish to put soot back, and leave the cells there in the dark."
+  wipe         | "Wipe"     | "Draw on the dish to wipe soot off the slide, and let light in."
+  soot         | "Soot"     | "Draw on the dish to put soot back, and shut the light out."
   stir         | "Stir"     | "Drag through the water to smear the picture, and watch it swim back."
   pour         | "Pour"     | "Hold the pointer down to pour in more cells."
   follow       | "Follow"   | "Touch the dish to put the cell there under the microscope."

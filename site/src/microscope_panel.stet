@@ -70,7 +70,7 @@ fn doing(subject: Cell) -> Str {
   if subject.is_sinking { return "Settling. It sinks to the paper." }
   match subject.mind.mood() {
     :hungry => "Hungry. It turns to the brighter side."
-    :content => "Content. It idles where it is."
+    :content => "Content. It has stored enough light."
     :overexposed => "Overexposed. It dives for shade."
   }
 }
