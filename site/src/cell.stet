@@ -66,7 +66,11 @@ pub fn Cell.new(id: Int, at: Vec2, edit rng: Rng) -> Cell {
   }
 }
 
-pub fn Cell.spot(self) -> Spot { spots.under(@at) }
+pub fn Cell.spot(self) -> Spot {
+  claim if spots.is_on_grid(@at) { spots.covers(result, @at) }
+
+  spots.under(@at)
+}
 
 // The spot that the eyespot is looking into.
 pub fn Cell.gaze(self) -> Spot {

@@ -43,3 +43,29 @@ test "a cell remembers what it saw in each direction" {
   expect Facing.all.map(facing => cell.reading(facing)) == [700, 500, 700, 200]
   expect Facing.all.map(facing => cell.reading(facing, rolls_ago: 1)) == [700, 500, 700, 200]
 }
+
+// How many columns and rows the spot that the eyespot looks into is from the cell's own.
+fn gaze_offset(cell: Cell) -> (Int, Int) {
+  (own, seen) = (cell.spot(), cell.gaze())
+  (seen % spots.across - own % spots.across, seen / spots.across - own / spots.across)
+}
+
+// Rows run down the screen, so south is to the right of a cell that's swimming east.
+test "an eyespot looks two spots to its cell's left or right, or else into its own" (
+  x: u8,
+  y: u8,
+  depth: Depth,
+) {
+  at = vec2(F32(2 + x % 188), F32(2 + y % 188)) + 0.5
+  headings_and_rights = [
+    (vec2(1, 0), (0, 2)),
+    (vec2(0, 1), (-2, 0)),
+    (vec2(-1, 0), (0, -2)),
+    (vec2(0, -1), (2, 0)),
+    (vec2(0.6, 0.8), (-1, 1)),
+  ]
+  for (heading, (columns, rows)) in headings_and_rights {
+    offsets = Facing.all.map(facing => gaze_offset(Cell { id: 0, at, depth, heading, facing }))
+    expect offsets == [(-columns, -rows), (0, 0), (columns, rows), (0, 0)]
+  }
+}

@@ -58,6 +58,8 @@ pub fn Dish.step(edit self, surface: [Light]) {
 
   claim light.is_shallowest_first(@swimmers)
   claim every k, swimmer in @swimmers { light.has_its_share(surface, @swimmers[..k], swimmer) }
+  claim every k, swimmer in @swimmers { light.sees_what_is_left(surface, @swimmers[..k], swimmer) }
+  claim every swimmer in @swimmers { light.is_shaded_from_above(surface, @swimmers, swimmer) }
 
   for edit swimmer in @swimmers { swimmer.live(edit @rng) }
   @land_sunken_cells()

@@ -9,9 +9,21 @@ pub const dish_radius: F32 = 94
 
 pub type Spot = Int where 0 <= it < count
 
+pub spec fn is_on_grid(place: Vec2) -> Bool { 0 <= place.x < across and 0 <= place.y < across }
+
+pub spec fn covers(spot: Spot, place: Vec2) -> Bool {
+  place.x.floor() == F32(spot % across) and place.y.floor() == F32(spot / across)
+}
+
 // Past an edge, this is the nearest spot inside.
 pub fn under(place: Vec2) -> Spot {
-  place.y.to_int_clamped(0, across - 1) * across + place.x.to_int_clamped(0, across - 1)
+  claim if is_on_grid(place) { covers(result, place) }
+
+  (column, row) = (place.x.to_int_clamped(0, across - 1), place.y.to_int_clamped(0, across - 1))
+  prove (row * across + column) % across == column and (row * across + column) / across == row
+  prove if 0 <= place.x < across { place.x.floor() == F32(column) }
+  prove if 0 <= place.y < across { place.y.floor() == F32(row) }
+  row * across + column
 }
 
 pub fn middle_of(spot: Int) -> Vec2 { vec2(F32(spot % across), F32(spot / across)) + 0.5 }
