@@ -12,6 +12,9 @@ pub type Depth = Int where 0 <= it <= floor_depth
 // These are for one tick, at full effort.
 const top_speed: F32 = 0.42
 const top_dive = 30
+pub type Dive = Int where -top_dive <= it <= top_dive
+
+pub type TicksToGlance = Int where 1 <= it <= 4
 
 // Some cells sink faster than others, so a print comes up gradually.
 const slowest_sinking = 7
@@ -45,9 +48,9 @@ pub data Cell {
   heading: Vec2,
   veer: Vec2 = vec2(1, 0),
   speed: F32 = 0,
-  dive: Int = 0,
+  dive: Dive = 0,
   facing: Facing = :left,
-  glance_in: Int = 1,
+  glance_in: TicksToGlance = 1,
   absorbed: Light = 0,
   on_eyespot: Light = 0,
   is_sinking: Bool = false,
@@ -87,8 +90,27 @@ pub fn Cell.has_landed(self) -> Bool { @is_sinking and @depth == floor_depth }
 
 // Lives for one tick on the light that has just fallen.
 pub fn Cell.live(edit self, edit rng: Rng) {
+  claim never panics
+
   // A cell gains no more energy than the light that it absorbed.
   claim @mind.energy <= old @mind.energy + old @absorbed
+
+  // A sinking cell has stopped feeding and steering, and goes straight down.
+  claim if old @is_sinking {
+    identical(self, Cell { ..old self, speed: 0, depth: @depth })
+      and (@depth > old @depth or @has_landed())
+  }
+
+  claim if not old @is_sinking {
+    has_thought(old self, self)
+      and has_obeyed_its_mind(old self, self, old rng)
+      and has_swum(old self, self)
+  }
+
+  claim identical(
+    (@id, @is_sinking, @absorbed, @on_eyespot),
+    old (@id, @is_sinking, @absorbed, @on_eyespot),
+  )
 
   if @is_sinking {
     (@speed, @depth) = (0, min(@depth + slowest_sinking + @id.floor_mod(16), floor_depth))
@@ -96,8 +118,7 @@ pub fn Cell.live(edit self, edit rng: Rng) {
   }
 
   @mind.feed(@absorbed)
-  @glance_in -= 1
-  if @glance_in <= 0 { @roll(@glance(), edit rng) }
+  if @glance_in > 1 { @glance_in -= 1 } else { @roll(@glance(), edit rng) }
 
   @heading = @heading.rotate(@veer)
   @move_by(@heading * @speed)
@@ -126,12 +147,77 @@ fn Cell.roll(edit self, turn: F32, edit rng: Rng) {
 
 // A cell that meets the glass bounces off it.
 pub fn Cell.move_by(edit self, step: Vec2) {
+  claim identical(self, Cell { ..old self, at: @at, heading: @heading })
+
+  // In open water, it goes just where it's sent, and isn't turned.
+  claim if spots.is_in_dish(old @at + step) {
+    identical((@at, @heading), (old @at + step, old @heading))
+  }
+
   @at += step
   if (@at - spots.center).length_squared() <= spots.dish_radius * spots.dish_radius { return }
 
   outward = (@at - spots.center).normalize_or_zero()
   @at = spots.center + outward * spots.dish_radius
   @heading -= outward * (2 * max(@heading.dot(outward), 0))
+}
+
+// The rest of this file says what a tick does to a cell, for the claims.
+
+spec fn is_due_to_glance(cell: Cell) -> Bool { cell.glance_in == 1 }
+
+// The mind is fed just what the cell absorbed, and sees just what fell on the eyespot, at least
+// once in four ticks.
+spec fn has_thought(was: Cell, now: Cell) -> Bool {
+  now.mind.energy == mind.energy_after(was.mind.energy, was.absorbed)
+    and if is_due_to_glance(was) {
+      now.mind.readings[..] == [was.on_eyespot] + was.mind.readings[..mind.memory - 1]
+        and now.facing == was.facing.next
+        and 2 <= now.glance_in <= 4
+    } else {
+      now.mind.readings == was.mind.readings
+        and now.facing == was.facing
+        and now.glance_in == was.glance_in - 1
+    }
+}
+
+// At a glance, the stroke that the mind chooses sets the speed, and the turn or the dive. Nothing
+// else does, apart from a knock from the water.
+spec fn has_obeyed_its_mind(was: Cell, now: Cell, water: Rng) -> Bool {
+  if not is_due_to_glance(was) {
+    return identical((now.speed, now.veer, now.dive), (was.speed, was.veer, was.dive))
+  }
+
+  stroke = now.mind.steer()
+  turn = was.facing.sideways * sharpest_turn * F32(stroke.bend) / 100
+  identical(now.speed, top_speed * F32(stroke.effort) / 100)
+    and now.dive == match was.facing {
+      :up => -top_dive * stroke.bend / 100
+      :down => top_dive * stroke.bend / 100
+      :left | :right => was.dive
+    }
+    and identical(now.veer, direction((turn + next_knock(water)) / F32(now.glance_in)))
+}
+
+spec fn next_knock(water: Rng) -> F32 {
+  var later = water
+  (_, knock) = later.float32_pair()
+  (knock * 2 - 1) * jostle
+}
+
+// Nothing turns or moves the cell but its veer, its speed, its dive and the glass.
+spec fn has_swum(was: Cell, now: Cell) -> Bool {
+  straight_on = if is_due_to_glance(was) { was.heading.normalize_or_zero() } else { was.heading }
+  heading = straight_on.rotate(now.veer)
+  moved = after_moving(Cell { ..was, heading }, heading * now.speed)
+  identical((now.at, now.heading), (moved.at, moved.heading))
+    and now.depth == (was.depth + now.dive).clamp(0, floor_depth)
+}
+
+pub spec fn after_moving(cell: Cell, step: Vec2) -> Cell {
+  var later = cell
+  later.move_by(step)
+  later
 }
 
 // Put a swimming cell anywhere else, at any depth and on any heading, with the same light on it and
@@ -146,11 +232,19 @@ pub proof fn steers_alike_anywhere(
 ) {
   spec a = after_living(here, rng)
   spec b = after_living(Cell { ..here, id, at, depth, heading }, rng)
-  claim identical((a.mind, a.speed, a.veer, a.dive), (b.mind, b.speed, b.veer, b.dive))
+  claim identical(without_whereabouts(a.cell), without_whereabouts(b.cell))
+  claim identical(a.water, b.water)
 }
 
-spec fn after_living(cell: Cell, rng: Rng) -> Cell {
+spec fn without_whereabouts(cell: Cell) -> Cell {
+  Cell { ..cell, id: 0, at: spots.center, depth: 0, heading: vec2(1, 0) }
+}
+
+// `water` has the knocks that are still to come.
+pub spec data Lived { cell: Cell, water: Rng }
+
+pub spec fn after_living(cell: Cell, rng: Rng) -> Lived {
   var later = cell, water = rng
   later.live(edit water)
-  later
+  Lived { cell: later, water }
 }

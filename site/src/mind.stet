@@ -28,23 +28,35 @@ const bearable = 4000
 pub type Mood = hungry | content | overexposed
 
 pub type Percent = Int where 0 <= it <= 100
+pub type Bend = Int where -100 <= it <= 100
 
 // What a cell does with its flagella. A positive `bend` turns it toward the side that its eyespot
 // is facing, and a negative one turns it away.
-pub data Stroke { bend: Int, effort: Percent }
+pub data Stroke { bend: Bend, effort: Percent }
 
 // The newest reading comes first.
 pub data Mind { readings: [Light; memory] = [0; memory], energy: Energy = 0 }
+
+pub spec fn energy_after(energy: Energy, absorbed: Light) -> Int {
+  min(energy * 127 / 128 + absorbed, full_energy)
+}
 
 pub fn Mind.feed(edit self, absorbed: Light) {
   // Energy comes from absorbed light alone, and runs down in the dark.
   claim @energy <= old @energy + absorbed
   claim if absorbed == 0 and old @energy > 0 { @energy < old @energy }
 
+  // It keeps all that it absorbed, unless it's full, and burns a 128th of what it had.
+  claim @energy == energy_after(old @energy, absorbed)
+  claim @readings == old @readings
+
   @energy = min(@energy - @energy.ceil_div(burn_divisor) + absorbed, full_energy)
 }
 
 pub fn Mind.see(edit self, reading: Light) {
+  // The oldest reading is forgotten.
+  claim @readings[..] == [reading] + (old @readings)[..memory - 1] and @energy == old @energy
+
   [a, b, c, d, e, f, g, _] = copy @readings
   @readings = [reading, a, b, c, d, e, f, g]
 }

@@ -11,6 +11,8 @@ pub type Spot = Int where 0 <= it < count
 
 pub spec fn is_on_grid(place: Vec2) -> Bool { 0 <= place.x < across and 0 <= place.y < across }
 
+pub spec fn is_in_dish(place: Vec2) -> Bool { (place - center).length_squared() <= 94 * 94 }
+
 pub spec fn covers(spot: Spot, place: Vec2) -> Bool {
   place.x.floor() == F32(spot % across) and place.y.floor() == F32(spot / across)
 }
