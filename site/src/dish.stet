@@ -47,6 +47,18 @@ pub fn Dish.step(edit self, surface: [Light]) {
 
   claim @poured == old @poured
 
+  // Each swimmer lives once, on the light that it met in the tick before, and nothing else feeds,
+  // turns or moves it. `surface` has no part in this. The sort is stable, so cells at the same
+  // depth stay in the order that they had.
+  spec lived = all_after_living(old @swimmers, old @rng)
+  spec afloat = lived.cells.filter(swimmer => not swimmer.has_landed())
+  claim identical(@rng, lived.water)
+  claim identical(@settled, old @settled + lived.cells.filter(Cell.has_landed).map(grain_of))
+  claim identical(@swimmers.map(unlit), afloat.sorted_by(swimmer => swimmer.depth).map(unlit))
+
+  // The swimmers gain no more energy between them than the light that they had absorbed.
+  claim @swimmers.sum(energy_of) <= (old @swimmers).sum(was => was.mind.energy + was.absorbed)
+
   // The print lasts: what has settled never moves or goes.
   claim @settled.size >= old @settled.size
   claim every k, grain in old @settled { identical(@settled[k], grain) }
@@ -61,15 +73,37 @@ pub fn Dish.step(edit self, surface: [Light]) {
   claim every k, swimmer in @swimmers { light.sees_what_is_left(surface, @swimmers[..k], swimmer) }
   claim every swimmer in @swimmers { light.is_shaded_from_above(surface, @swimmers, swimmer) }
 
-  for edit swimmer in @swimmers { swimmer.live(edit @rng) }
+  for k, edit swimmer in @swimmers {
+    invariant identical(@swimmers[..k], all_after_living((old @swimmers)[..k], old @rng).cells)
+    invariant identical(@rng, all_after_living((old @swimmers)[..k], old @rng).water)
+
+    swimmer.live(edit @rng)
+  }
+
+  prove identical(@swimmers, lived.cells)
   @land_sunken_cells()
+  prove identical(@swimmers, afloat)
   @swimmers.sort_by_int(swimmer => swimmer.depth)
+  spec in_order = @swimmers
+  spec expected = afloat.sorted_by(swimmer => swimmer.depth)
+  prove keeps_ties(in_order, afloat, (a, b) => a.depth < b.depth)
+  prove expected.sorted((a, b) => a.depth < b.depth)
+  prove keeps_ties(expected, afloat, (a, b) => a.depth < b.depth)
+  proof stable_sorts_agree(in_order, expected, afloat, (a, b) => a.depth < b.depth)
   @floor.clear()
   @floor.extend(surface)
   light.shine(edit @floor, edit @swimmers)
+  prove identical(@swimmers.map(unlit), in_order.map(unlit))
+  prove afloat.sum(energy_of) <= lived.cells.sum(energy_of)
+  prove in_order.sum(energy_of) == afloat.sum(energy_of)
+  prove @swimmers.sum(energy_of) == in_order.sum(energy_of)
 }
 
 fn Dish.land_sunken_cells(edit self) {
+  claim identical(@swimmers, (old @swimmers).filter(swimmer => not swimmer.has_landed()))
+  claim identical(@settled, old @settled + (old @swimmers).filter(Cell.has_landed).map(grain_of))
+  claim @poured == old @poured and identical(@rng, old @rng)
+
   for landed in @swimmers.filter(Cell.has_landed) {
     @settled.push(Grain { id: landed.id, at: landed.at })
   }
@@ -93,3 +127,40 @@ pub fn Dish.let_some_settle(edit self) {
     if swimmer.mind.mood() != :hungry and @rng.below(3) == 0 { swimmer.is_sinking = true }
   }
 }
+
+// Put another slide under the lamp. In that tick, each cell still goes to the same place, in the
+// same state of mind, so the slide can only steer a cell by the light that then falls on it.
+pub proof fn slide_moves_no_cell(dish: Dish, surface: [Light], other: [Light]) {
+  require surface.size == spots.count, other.size == spots.count
+
+  claim if after_step(dish, surface) returns some(a) and after_step(dish, other) returns some(b) {
+    identical(a.swimmers.map(unlit), b.swimmers.map(unlit))
+      and identical((a.settled, a.rng), (b.settled, b.rng))
+  }
+}
+
+// Only claims call this. To them, it's none if the step doesn't return.
+pub fn after_step(dish: Dish, surface: [Light]) -> Dish? {
+  var later = dish
+  later.step(surface)
+  later
+}
+
+spec data AllLived { cells: [Cell], water: Rng }
+
+// The cells live one after another, and the water's knocks are all that passes between them.
+spec fn all_after_living(cells: [Cell], water: Rng) -> AllLived {
+  claim result.cells.size == cells.size
+  claim result.cells.sum(energy_of) <= cells.sum(was => was.mind.energy + was.absorbed)
+
+  last = cells.last() else return AllLived { cells: [], water }
+  earlier = all_after_living(cells[..cells.size - 1], water)
+  lived = cell.after_living(last, earlier.water)
+  AllLived { cells: earlier.cells + [lived.cell], water: lived.water }
+}
+
+spec fn unlit(swimmer: Cell) -> Cell { Cell { ..swimmer, absorbed: 0, on_eyespot: 0 } }
+
+spec fn grain_of(swimmer: Cell) -> Grain { Grain { id: swimmer.id, at: swimmer.at } }
+
+spec fn energy_of(swimmer: Cell) -> Int { swimmer.mind.energy }

@@ -55,3 +55,35 @@ test "hungry cells don't settle, and nor do those that only dive for shade" {
   run(edit dish, even(60_000), 600)
   expect dish.settled.is_empty()
 }
+
+// A cell that has rested, and won't move before its next glance, which is four ticks away.
+fn resting(id: Int, depth: cell.Depth, dive: cell.Dive = 0) -> Cell {
+  Cell { id, at: spots.center + 0.5, depth, heading: vec2(1, 0), dive, glance_in: 4 }
+}
+
+fn dish_of(swimmers: [Cell]) -> Dish {
+  Dish { swimmers, poured: swimmers.size, rng: random.new(1) }
+}
+
+fn Dish.shares(self) -> List<(Int, Light)> { @swimmers.map(each => (each.id, each.absorbed)) }
+
+test "cells at the same depth don't take turns: the one that was poured first stays in front" {
+  var dish = dish_of([resting(0, 0), resting(1, 0)])
+  for _ in 0..3 {
+    dish.step(even(3600))
+    expect dish.shares() == [(0, 600), (1, 500)]
+  }
+
+  // Each has eaten its first two shares, and burned a 128th of the first.
+  expect dish.swimmers.map(swimmer => swimmer.mind.energy) == [1195, 996]
+}
+
+test "a cell that climbs to the surface lies behind one that's already there" {
+  var dish = dish_of([resting(0, 50, dive: -30), resting(1, 0)])
+  for _ in 0..3 {
+    dish.step(even(3600))
+    expect dish.shares() == [(1, 600), (0, 500)]
+  }
+
+  expect dish.swimmers.all(swimmer => swimmer.depth == 0)
+}
