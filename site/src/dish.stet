@@ -24,6 +24,17 @@ pub type Dish {
   rng: Rng,
 }
   claim @swimmers.size + @settled.size == @poured
+  claim @swimmers.size <= most_swimmers
+
+  // They're the very same cells. Each that was poured is swimming or settled, just once.
+  claim every id in 0..@poured { is_counted_once(id, @swimmers, @settled) }
+  claim @swimmers.all(swimmer => swimmer.id < @poured) and @settled.all(grain => grain.id < @poured)
+
+  // These hold for a method that's added later, too. The print lasts, only a step changes what a
+  // cell has met or knows, and only a step or the current moves one.
+  claim every method { (old @settled).is_prefix_of(@settled) }
+  claim every pub method except [step] { is_undisturbed(old @swimmers, @swimmers) }
+  claim every pub method except [step, drift] { is_unmoved(old @swimmers, @swimmers) }
 
 pub fn Dish.new(seed: u32) -> Dish { Dish { rng: random.new(seed) } }
 
@@ -109,11 +120,27 @@ fn Dish.land_sunken_cells(edit self) {
   }
 
   @swimmers.retain(swimmer => not swimmer.has_landed())
+
+  // Each cell goes one way or the other.
+  spec landed = (old @swimmers).filter(Cell.has_landed)
+  proof permutation_partition(old @swimmers, Cell.has_landed, swimmer => not swimmer.has_landed())
+  prove identical(@settled, old @settled + landed.map(grain_of))
+  prove every id in 0..@poured { is_counted_once(id, @swimmers, @settled) } by {
+    prove landed.map(grain_of).count(grain => grain.id == id) == landed.count(each => each.id == id)
+    prove landed.count(each => each.id == id) + @swimmers.count(each => each.id == id)
+      == (old @swimmers).count(each => each.id == id)
+  }
 }
 
 // Carries the swimmers along for one tick. The settled cells have stuck to the paper.
 pub fn Dish.drift(edit self, current: Current) {
   claim @poured == old @poured and identical(@settled, old @settled)
+  claim identical(@rng, old @rng)
+
+  // Each goes with the water where it is, whatever it wants.
+  claim every k, was in old @swimmers {
+    identical(@swimmers[k], cell.after_moving(was, current.at(was.at)))
+  }
 
   for edit swimmer in @swimmers { swimmer.move_by(current.at(swimmer.at)) }
 }
@@ -122,6 +149,11 @@ pub fn Dish.drift(edit self, current: Current) {
 // ones that are still searching stay up, which keeps the print's background clean.
 pub fn Dish.let_some_settle(edit self) {
   claim @poured == old @poured and identical(@settled, old @settled)
+
+  // No hungry cell begins to sink, and none that's sinking swims again.
+  claim every k, was in old @swimmers {
+    if was.is_sinking or was.mind.energy < mind.hungry_below { identical(@swimmers[k], was) }
+  }
 
   for edit swimmer in @swimmers {
     if swimmer.mind.mood() != :hungry and @rng.below(3) == 0 { swimmer.is_sinking = true }
@@ -144,6 +176,36 @@ pub fn after_step(dish: Dish, surface: [Light]) -> Dish? {
   var later = dish
   later.step(surface)
   later
+}
+
+spec fn is_counted_once(id: Int, swimmers: [Cell], settled: [Grain]) -> Bool {
+  swimmers.count(swimmer => swimmer.id == id) + settled.count(grain => grain.id == id) == 1
+}
+
+// The cells that were there have at most been carried along or begun to sink, and the newcomers
+// have met no light yet.
+pub spec fn is_undisturbed(before: [Cell], after: [Cell]) -> Bool {
+  before.size <= after.size and every k, now in after {
+    if k < before.size {
+      identical(now, Cell {
+        ..before[k],
+        at: now.at,
+        heading: now.heading,
+        is_sinking: now.is_sinking,
+      })
+    } else {
+      now.absorbed == 0
+        and now.on_eyespot == 0
+        and now.mind.readings.all(reading => reading == 0)
+        and now.mind.energy < mind.hungry_below
+    }
+  }
+}
+
+pub spec fn is_unmoved(before: [Cell], after: [Cell]) -> Bool {
+  before.size <= after.size and every k, was in before {
+    identical((after[k].at, after[k].heading), (was.at, was.heading))
+  }
 }
 
 spec data AllLived { cells: [Cell], water: Rng }
