@@ -25,8 +25,19 @@ pub unique type Darkroom {
   beat: F32 = 0,
   power: F32 = 1,
 }
+  // The dish is never swapped for another, and only a tick feeds or moves its cells.
+  claim every method { (old @dish.settled).is_prefix_of(@dish.settled) }
+  claim every method except [tick] {
+    dish.is_undisturbed(old @dish.swimmers, @dish.swimmers)
+      and dish.is_unmoved(old @dish.swimmers, @dish.swimmers)
+  }
+
+  // Looking at the dish or changing the slide does nothing to the cells or the water.
+  claim every method except [tick, obey] { identical((@dish, @current), old (@dish, @current)) }
 
 export fn open(seed: u32, slide: Slide) -> Darkroom {
+  claim result.dish.poured == 48_000 and result.dish.settled.is_empty() and result.current.is_calm()
+
   var dish = Dish.new(seed)
   dish.pour(first_pouring, spots.center, spots.dish_radius)
   Darkroom { dish, image: lamp.project(slide) }
@@ -35,6 +46,11 @@ export fn open(seed: u32, slide: Slide) -> Darkroom {
 export fn Darkroom.load(edit self, slide: Slide) { @image = lamp.project(slide) }
 
 export fn Darkroom.obey(edit self, order: Order) {
+  spec room_left = dish.most_swimmers - old @dish.swimmers.size
+  claim @dish.poured == old @dish.poured + if order is :pour(_) { min(300, room_left) } else { 0 }
+  claim order is :stir(_, _) or identical(@current, old @current)
+  claim if order is :stir(_, _) | :follow(_) { identical(@dish, old @dish) }
+
   match order {
     :pour(at) => @dish.pour(cells_per_drop, at, drop_radius)
     :stir(from, to) => @current.stir(from, to)
@@ -44,6 +60,17 @@ export fn Darkroom.obey(edit self, order: Order) {
 }
 
 export fn Darkroom.tick(edit self, setting: Lamp) {
+  // The cells drift if the water has been stirred, and then take one step under the lamp. Nothing
+  // else happens to them, so the dish's claims are about the tick that the page runs.
+  spec was_calm = (old @current).is_calm()
+  spec drifted = if was_calm { some(old @dish) } else { dish.after_drift(old @dish, old @current) }
+  claim drifted is some(carried)
+    and dish.after_step(carried, lamp.light_through(old @image, @power)) is some(stepped)
+    and identical(@dish, stepped)
+
+  // Nor does the light stir the water.
+  claim identical(@current, if was_calm { old @current } else { water.after_fading(old @current) })
+
   if not @current.is_calm() {
     @dish.drift(@current)
     @current.fade()
@@ -56,6 +83,12 @@ export fn Darkroom.tick(edit self, setting: Lamp) {
 
 // The caller has already drawn `grains_drawn` of the settled cells.
 export fn Darkroom.snapshot(edit self, grains_drawn: Size) -> Snapshot {
+  // The page is told the dish's own figures, and is given that many cells to draw.
+  claim result.census.swimming() == @dish.swimmers.size
+  claim result.census.settled == @dish.settled.size and result.census.poured == @dish.poured
+  claim result.swimmers.size == speck.words_per_swimmer * result.census.swimming()
+  claim grains_drawn + result.new_grains.size == result.census.settled
+
   lamplight = @power * lamp.usual_light
   var swimmers = List<u32>()
   for swimmer in @dish.swimmers { swimmers.extend(Speck.of(swimmer, lamplight).pack()) }

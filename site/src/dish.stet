@@ -171,7 +171,13 @@ pub proof fn slide_moves_no_cell(dish: Dish, surface: [Light], other: [Light]) {
   }
 }
 
-// Only claims call this. To them, it's none if the step doesn't return.
+// Only claims call these two. To a claim, the result is none if the method doesn't return.
+pub fn after_drift(dish: Dish, current: Current) -> Dish? {
+  var later = dish
+  later.drift(current)
+  later
+}
+
 pub fn after_step(dish: Dish, surface: [Light]) -> Dish? {
   var later = dish
   later.step(surface)

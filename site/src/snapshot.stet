@@ -1,6 +1,7 @@
 // What the page needs to know of the world.
 import ./closeup { Closeup }
 import ./dish { Dish }
+import ./mind
 
 // `floor` is the part of the lamp's light that gets to each spot of the floor. `new_grains` has the
 // packed places of the settled cells that haven't been drawn yet.
@@ -27,6 +28,8 @@ pub fn Census.of(dish: Dish) -> Census {
   // The figures that the page shows add up too.
   claim result.swimming() + result.settled == result.poured
   claim result.settled == dish.settled.size and result.poured == dish.poured
+  claim result.hungry == dish.swimmers.count(swimmer => swimmer.mind.energy < mind.hungry_below)
+  claim result.overexposed == dish.swimmers.count(swimmer => swimmer.mind.energy > mind.overexposed_above)
 
   var census = Census { settled: dish.settled.size, poured: dish.poured }
   for counted, swimmer in dish.swimmers {

@@ -47,6 +47,12 @@ pub fn Current.fade(edit self) {
   for edit velocity in @flow { velocity *= kept_per_tick }
 }
 
+pub spec fn after_fading(current: Current) -> Current {
+  var later = current
+  later.fade()
+  later
+}
+
 pub fn Current.at(self, place: Vec2) -> Vec2 {
   scaled = place / spots_per_node
   column = scaled.x.to_int_clamped(0, nodes_across - 2)
