@@ -32,6 +32,39 @@ test "an overexposed cell turns toward the darker side, and dives" {
   expect after_swimming(mind.full_energy, 500, 500).depth > 600
 }
 
+test "on any heading, a hungry cell turns toward a glare at its side, and an overexposed one away" (
+  bearing: u8,
+  seed: u32,
+) {
+  heading = direction(F32(bearing) / 256 * tau)
+  for facing in [Facing.left, :right] {
+    for (energy, wants_light) in [(0, true), (mind.full_energy, false)] {
+      var rng = random.new(seed)
+      var cell = Cell {
+        id: 0,
+        at: spots.center + 0.5,
+        depth: 500,
+        heading,
+        facing,
+        on_eyespot: 900,
+      }
+
+      cell.mind = Mind { readings: [300; mind.memory], energy }
+      toward_glare = (spots.middle_of(cell.gaze()) - cell.at).normalize_or_zero()
+      cell.live(edit rng)
+      expect ((cell.heading - heading).dot(toward_glare) > 0) == wants_light
+    }
+  }
+}
+
+test "the glass turns a cell back as a mirror would, whatever its mood" (energy: mind.Energy) {
+  var cell = Cell { id: 0, at: vec2(189.7, 95.6), depth: 0, heading: vec2(0.6, 0.8) }
+  cell.mind.energy = energy
+  cell.move_by(vec2(0.6, 0.4))
+  expect (cell.at - vec2(190, 96)).length() < 0.001
+  expect (cell.heading - vec2(-0.6, 0.8)).length() < 0.001
+}
+
 test "no push takes a cell out of the dish" (x: i16, y: i16) {
   var cell = Cell { id: 0, at: spots.center, depth: 0, heading: vec2(1, 0) }
   cell.move_by(vec2(F32(x), F32(y)))

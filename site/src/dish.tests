@@ -8,14 +8,11 @@ fn run(edit dish: Dish, surface: [Light], ticks: Int) {
   for _ in 0..ticks { dish.step(surface) }
 }
 
-test "each cell that was poured is either swimming or settled, just once" (events: List<Event>) {
-  var dish = Dish.new(1), poured = 0
+fn after_events(events: [Event]) -> Dish {
+  var dish = Dish.new(1)
   for event in events {
     match event {
-      :pour(count, x, y) => {
-        dish.pour(count, vec2(F32(x), F32(y)), 5)
-        poured += count
-      }
+      :pour(count, x, y) => dish.pour(count, vec2(F32(x), F32(y)), 5)
       :shine(level) => run(edit dish, even(level), 10)
       :stir(x, y) => {
         var current = Current.new()
@@ -26,6 +23,12 @@ test "each cell that was poured is either swimming or settled, just once" (event
     }
   }
 
+  dish
+}
+
+test "each cell that was poured is either swimming or settled, just once" (events: List<Event>) {
+  dish = after_events(events)
+  poured = events.sum(event => if event is :pour(count, _, _) { Int(count) } else { 0 })
   ids = dish.swimmers.map(swimmer => swimmer.id) + dish.settled.map(grain => grain.id)
   expect ids.sorted() == List.filled_by(poured, id => id)
 }
@@ -86,4 +89,10 @@ test "a cell that climbs to the surface lies behind one that's already there" {
   }
 
   expect dish.swimmers.all(swimmer => swimmer.depth == 0)
+}
+
+test "however the dish is stirred and lit, its cells stay inside the glass" (events: List<Event>) {
+  dish = after_events(events)
+  places = dish.swimmers.map(swimmer => swimmer.at) + dish.settled.map(grain => grain.at)
+  expect places.all(at => (at - spots.center).length() < spots.dish_radius + 0.001)
 }
