@@ -96,3 +96,37 @@ test "however the dish is stirred and lit, its cells stay inside the glass" (eve
   places = dish.swimmers.map(swimmer => swimmer.at) + dish.settled.map(grain => grain.at)
   expect places.all(at => (at - spots.center).length() < spots.dish_radius + 0.001)
 }
+
+// A plain version of a step, which works out each cell's light from scratch.
+fn plain_step(edit cells: List<Cell>, edit rng: Rng, surface: [Light]) {
+  for edit each in cells { each.live(edit rng) }
+  cells = cells.filter(each => not each.has_landed()).sorted_by(each => each.depth)
+  for k in 0..cells.size {
+    cells[k].absorbed = left_by(cells[..k], cells[k].spot(), surface) / 6
+    cells[k].on_eyespot = left_by(cells[..k], cells[k].gaze(), surface)
+      - if cells[k].facing == :down { cells[k].absorbed } else { 0 }
+  }
+}
+
+fn left_by(in_front: [Cell], spot: Int, surface: [Light]) -> Light {
+  var left = surface[spot]
+  for _ in 0..in_front.count(each => each.spot() == spot) { left -= left / 6 }
+  left
+}
+
+// The proofs cover this too. But a proof that a slip has broken may only say that it's stuck, and
+// this shows a cell that went wrong.
+test "a crowd on a striped slide does just what the plain version does" (seed: u32) {
+  set_time_limit(120s)
+  stripes = List.filled_by(spots.count, spot => Light(if spot % 16 < 6 { 9000 } else { 200 }))
+  var dish = Dish.new(seed)
+  dish.pour(160, spots.center, 4)
+  for tick in 0..90 {
+    if tick == 40 { dish.let_some_settle() }
+    var expected = copy dish.swimmers, rng = copy dish.rng
+    plain_step(edit expected, edit rng, stripes)
+    dish.step(stripes)
+    expect dish.swimmers.size == expected.size
+    for k, swimmer in dish.swimmers { expect swimmer == expected[k] }
+  }
+}
