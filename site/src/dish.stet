@@ -96,15 +96,16 @@ pub fn Dish.step(edit self, surface: [Light]) {
   prove identical(@swimmers, afloat)
   @swimmers.sort_by_int(swimmer => swimmer.depth)
   spec in_order = @swimmers
-  spec expected = afloat.sorted_by(swimmer => swimmer.depth)
-  prove keeps_ties(in_order, afloat, (a, b) => a.depth < b.depth)
-  prove expected.sorted((a, b) => a.depth < b.depth)
-  prove keeps_ties(expected, afloat, (a, b) => a.depth < b.depth)
-  proof stable_sorts_agree(in_order, expected, afloat, (a, b) => a.depth < b.depth)
   @floor.clear()
   @floor.extend(surface)
   light.shine(edit @floor, edit @swimmers)
+
+  // The quick sort gives the plain one's order, and the light changes nothing else.
+  spec expected = afloat.sorted_by(swimmer => swimmer.depth)
+  proof stable_sorts_agree(in_order, expected, afloat, (a, b) => a.depth < b.depth)
   prove identical(@swimmers.map(unlit), in_order.map(unlit))
+
+  // Landing, sorting and the light add no energy.
   prove afloat.sum(energy_of) <= lived.cells.sum(energy_of)
   prove in_order.sum(energy_of) == afloat.sum(energy_of)
   prove @swimmers.sum(energy_of) == in_order.sum(energy_of)

@@ -88,9 +88,6 @@ pub fn shine(edit beams: [Light], edit cells: [Cell]) {
 proof fn those_above_are_in_front(cells: [Cell], k: Int, spot: Int) {
   require is_shallowest_first(cells), 0 <= k < cells.size
   claim absorbed_above(cells[k].depth, spot, cells) <= absorbed_in(spot, cells[..k])
-
-  prove absorbed_above(cells[k].depth, spot, cells[k..]) == 0
-  prove absorbed_above(cells[k].depth, spot, cells[..k]) <= absorbed_in(spot, cells[..k])
 }
 
 // An eyespot that faces down is in its own cell's shadow.

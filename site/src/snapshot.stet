@@ -29,7 +29,8 @@ pub fn Census.of(dish: Dish) -> Census {
   claim result.swimming() + result.settled == result.poured
   claim result.settled == dish.settled.size and result.poured == dish.poured
   claim result.hungry == dish.swimmers.count(swimmer => swimmer.mind.energy < mind.hungry_below)
-  claim result.overexposed == dish.swimmers.count(swimmer => swimmer.mind.energy > mind.overexposed_above)
+  claim result.overexposed
+    == dish.swimmers.count(swimmer => swimmer.mind.energy > mind.overexposed_above)
 
   var census = Census { settled: dish.settled.size, poured: dish.poured }
   for counted, swimmer in dish.swimmers {

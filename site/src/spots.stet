@@ -22,9 +22,12 @@ pub fn under(place: Vec2) -> Spot {
   claim if is_on_grid(place) { covers(result, place) }
 
   (column, row) = (place.x.to_int_clamped(0, across - 1), place.y.to_int_clamped(0, across - 1))
-  prove (row * across + column) % across == column and (row * across + column) / across == row
-  prove if 0 <= place.x < across { place.x.floor() == F32(column) }
-  prove if 0 <= place.y < across { place.y.floor() == F32(row) }
+
+  // On the grid, rounding toward zero is rounding down.
+  prove if is_on_grid(place) {
+    place.x.floor() == F32(column) and place.y.floor() == F32(row)
+  }
+
   row * across + column
 }
 
