@@ -220,6 +220,13 @@ pub spec fn after_moving(cell: Cell, step: Vec2) -> Cell {
   later
 }
 
+// The glass treats all cells alike, so a bounce is no way for one to steer.
+pub proof fn bounces_alike(one: Cell, other: Cell, step: Vec2) {
+  spec a = after_moving(one, step)
+  spec b = after_moving(Cell { ..other, at: one.at, heading: one.heading }, step)
+  claim identical((a.at, a.heading), (b.at, b.heading))
+}
+
 // Put a swimming cell anywhere else, at any depth and on any heading, with the same light on it and
 // the same knocks from the water. It thinks the same, and swims, turns and dives just as hard.
 pub proof fn steers_alike_anywhere(

@@ -48,8 +48,13 @@ export fn Darkroom.load(edit self, slide: Slide) { @image = lamp.project(slide) 
 export fn Darkroom.obey(edit self, order: Order) {
   spec room_left = dish.most_swimmers - old @dish.swimmers.size
   claim @dish.poured == old @dish.poured + if order is :pour(_) { min(300, room_left) } else { 0 }
-  claim order is :stir(_, _) or identical(@current, old @current)
   claim if order is :stir(_, _) | :follow(_) { identical(@dish, old @dish) }
+
+  // Only the rod stirs the water.
+  claim match order {
+    :stir(from, to) => identical(@current, water.after_stirring(old @current, from, to))
+    :pour(_) | :follow(_) | :settle => identical(@current, old @current)
+  }
 
   match order {
     :pour(at) => @dish.pour(cells_per_drop, at, drop_radius)

@@ -74,6 +74,11 @@ pub fn Dish.step(edit self, surface: [Light]) {
   claim @settled.size >= old @settled.size
   claim every k, grain in old @settled { identical(@settled[k], grain) }
 
+  // Only a cell that was sinking lands, and just below where it was.
+  claim every grain in @settled[old @settled.size..] {
+    any was in old @swimmers { was.is_sinking and identical(grain, grain_of(was)) }
+  }
+
   // No light is made or lost, and no cell gets any that a shallower one has absorbed.
   claim every spot in 0..spots.count {
     @floor[spot] + light.absorbed_in(spot, @swimmers) == surface[spot]

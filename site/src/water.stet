@@ -47,12 +47,6 @@ pub fn Current.fade(edit self) {
   for edit velocity in @flow { velocity *= kept_per_tick }
 }
 
-pub spec fn after_fading(current: Current) -> Current {
-  var later = current
-  later.fade()
-  later
-}
-
 pub fn Current.at(self, place: Vec2) -> Vec2 {
   scaled = place / spots_per_node
   column = scaled.x.to_int_clamped(0, nodes_across - 2)
@@ -60,6 +54,18 @@ pub fn Current.at(self, place: Vec2) -> Vec2 {
   (top, bottom) = (row * nodes_across + column, (row + 1) * nodes_across + column)
   part = scaled - vec2(F32(column), F32(row))
   @flow[top].mix(@flow[top + 1], part.x).mix(@flow[bottom].mix(@flow[bottom + 1], part.x), part.y)
+}
+
+pub spec fn after_stirring(current: Current, from: Vec2, to: Vec2) -> Current {
+  var later = current
+  later.stir(from, to)
+  later
+}
+
+pub spec fn after_fading(current: Current) -> Current {
+  var later = current
+  later.fade()
+  later
 }
 
 test "water follows the rod, flows back beside it, and comes to rest" {
