@@ -110,6 +110,13 @@ pub fn Dish.step(edit self, surface: [Light]) {
   proof stable_sorts_agree(in_order, expected, afloat, (a, b) => a.depth < b.depth)
   prove identical(@swimmers.map(unlit), in_order.map(unlit))
 
+  // So each cell is still there just once.
+  prove every id in 0..@poured { is_counted_once(id, @swimmers, @settled) } by {
+    prove is_counted_once(id, afloat, @settled)
+    prove in_order.count(each => each.id == id) == afloat.count(each => each.id == id)
+    prove @swimmers.count(each => each.id == id) == in_order.count(each => each.id == id)
+  }
+
   // Landing, sorting and the light add no energy.
   prove afloat.sum(energy_of) <= lived.cells.sum(energy_of)
   prove in_order.sum(energy_of) == afloat.sum(energy_of)
