@@ -23,6 +23,19 @@ test "the cells develop the fern, and it's still there after the GPU has been lo
   expect is_dark(color_near(tab, "#dish", open_water))
 }
 
+test "the fern is still there after a sleep, in which the GPU went and came back" {
+  set_time_limit(5m)
+  tab = open_page()
+  wait(6s)
+  tab.hide()
+  tab.lose_gpu(missing_for: 1s)
+  wait(10s)
+  tab.show()
+  wait(200ms)
+  redraw(tab)
+  expect is_leaf_green(color_near(tab, "#dish", ferns_stalk))
+}
+
 test "a browser with no GPU is told so" {
   tab = open_tab("/")
   wait(100ms)
