@@ -164,6 +164,30 @@ fn lens(tab: BrowserTab) -> Vec2 {
   vec2(F32(x), F32(y))
 }
 
+test "whenever the GPU goes and comes back, the same dish swims on and is drawn" {
+  set_time_limit(5m)
+  tab = open_page()
+  tab.click("Pour")
+  drag_across(tab, "#dish", open_water, open_water)
+  waits_after_losses: [[Duration]] = [[100ms], [3s], [3s, 100ms], [3s, 3s]]
+  for is_hidden in [false, true] {
+    for gaps in waits_after_losses {
+      if is_hidden { tab.hide() }
+      for gap in gaps {
+        tab.lose_gpu(missing_for: 1s)
+        wait(gap)
+      }
+
+      if is_hidden { tab.show() }
+      before = lens(tab)
+      expect becomes_true(3s, () => lens(tab) != before)
+      redraw(tab)
+      expect is_lamplit(color_near(tab, "#slide", ferns_stalk))
+      expect figures(tab) == [48_300, 0, 48_300]
+    }
+  }
+}
+
 fn subjects_colors(tab: BrowserTab) -> List<Rgb> {
   colors_in(tab, "#microscope", vec2(0.43, 0.39), vec2(0.57, 0.61), 12)
 }
