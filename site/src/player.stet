@@ -22,8 +22,7 @@ pub type Picture = dish | slide | print | microscope | slice
 
 pub var has_gpu: Bool? = none
 pub var is_slow = false
-var wants_hanging = false
-var wants_fresh_dish = false
+var is_hanging = false
 var canvases = Map<Picture, HTMLCanvasElement>()
 
 pub fn show(picture: Picture, canvas: HTMLCanvasElement) { @canvases[picture] = canvas }
@@ -31,7 +30,7 @@ pub fn show(picture: Picture, canvas: HTMLCanvasElement) { @canvases[picture] = 
 pub fn slow_down(is_slow: Bool) { @is_slow = is_slow }
 
 // Hangs up the print after the next frame, and starts a fresh dish.
-pub fn hang_up_print() { @wants_hanging = true }
+pub fn hang_up_print() { @is_hanging = true }
 
 // A browser may take its GPU away, as after a long sleep, and then have none for a while.
 task find_gpu {
@@ -57,11 +56,10 @@ task play {
 
 fn play_until_gpu_is_lost(edit room: Darkroom) {
   var world = Scene.new()
-  var last_frame = await Window.next_frame(), ticks_due = 1.0
+  var last_frame = await next_frame() else return
+  var ticks_due = 1.0
   loop {
-    now = await Window.next_frame()
-    if @has_gpu != true { return }
-
+    now = await next_frame() else return
     pace = if @is_slow { slow_pace } else { 1.0 }
     ticks = min((now - last_frame) / 1000 * lamp.ticks_per_second * pace, most_ticks_per_frame)
     last_frame = now
@@ -75,18 +73,31 @@ fn play_until_gpu_is_lost(edit room: Darkroom) {
     world.ahead = F32(ticks_due)
     world.show_slide(studio.slide, studio.slide_version)
     for picture, canvas in @canvases { draw(picture, canvas, world) }
-    if replace(edit @wants_hanging, false) { hang(world.grains, world.grain_count) }
-    if replace(edit @wants_fresh_dish, false) {
-      (room, world, ticks_due) = (fresh_dish(), Scene.new(), 1.0)
+    if @is_hanging {
+      // The dish stands still meanwhile, and is only emptied once its print is safely on the line.
+      is_hung = await hang(world.grains, world.grain_count) else return
+      if is_hung { (room, world, ticks_due) = (fresh_dish(), Scene.new(), 1.0) }
+      @is_hanging = false
     }
   }
 }
 
-// The dish is only emptied once its print is safely on the line.
-action hang(grains: Texture, cells: Int) {
-  skip if running
+fn next_frame() -> F64? { await unless_gpu_is_lost(() => await Window.next_frame()) }
 
-  @wants_fresh_dish = await drying_line.hang(grains, cells)
+fn hang(grains: Texture, cells: Int) -> Bool? {
+  await unless_gpu_is_lost(() => await drying_line.hang(grains, cells))
+}
+
+// Every wait that holds a Scene goes through this. A hidden tab may have a new GPU by its next
+// frame, which can't draw the old one's Scene, and a read from a lost GPU never ends.
+fn unless_gpu_is_lost<T: Owned>(work: concurrent fn() -> T) -> T? {
+  await race(
+    () => some(await work()),
+    () => {
+      await until @has_gpu != true
+      none
+    },
+  )
 }
 
 fn fresh_dish() -> Darkroom { darkroom.open(u32(Random.below(1_000_000)), studio.slide) }
