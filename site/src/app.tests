@@ -260,13 +260,18 @@ test "a ready-made slide replaces the fern" {
   for wing in [vec2(70, 80), vec2(122, 80)] { expect is_lamplit(color_near(tab, "#slide", wing)) }
 }
 
-test "every cell can settle, and more can then be poured in" {
-  set_time_limit(5m)
-  tab = open_page()
+// Feeds all 48,000 cells, and lets every one of them settle.
+fn sink_every_cell(tab: BrowserTab) {
   tab.click("Blank")
   tab.click("Invert")
   wait(2s)
   for _ in 0..40 { tab.click("Settle") }
+}
+
+test "every cell can settle, and more can then be poured in" {
+  set_time_limit(5m)
+  tab = open_page()
+  sink_every_cell(tab)
   wait(6s)
   redraw(tab)
   expect figures(tab) == [0, 48_000, 48_000] and tab.is_visible("No cell is swimming.")
@@ -318,6 +323,32 @@ test "a print that's hung up can be looked at and saved, and the dish starts afr
   redraw(tab)
   expect color_near(tab, "#slide", ferns_stalk).r < 140
   expect color_near(tab, "#slide", open_water).r > 220
+}
+
+fn expect_one_print_of_every_cell(tab: BrowserTab) {
+  expect becomes_true(10s, () => tab.count(css(".line img")) > 0)
+  wait(500ms)
+  expect tab.count(css(".line img")) == 1 and figures(tab) == [48_000, 0, 48_000]
+  tab.click("Print 1")
+  expect tab.texts(css(".viewer p")) == ["No. 1: 48,000 cells on paper"]
+}
+
+test "a print that's hung up as the first cells land gets those that were still sinking" {
+  set_time_limit(5m)
+  tab = open_page()
+  sink_every_cell(tab)
+  expect becomes_true(5s, () => tab.is_enabled("Hang up"))
+  tab.click("Hang up")
+  expect_one_print_of_every_cell(tab)
+}
+
+test "the artist hangs up the visitor's whole print, even if none of it has landed yet" {
+  set_time_limit(5m)
+  tab = open_page()
+  sink_every_cell(tab)
+  expect figures(tab) == [48_000, 0, 48_000]
+  tab.click("Watch the artist")
+  expect_one_print_of_every_cell(tab)
 }
 
 test "the artist flickers the lamp, and steps aside when the visitor draws" {
