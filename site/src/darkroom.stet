@@ -91,6 +91,7 @@ export fn Darkroom.snapshot(edit self, grains_drawn: Size) -> Snapshot {
   // The page is told the dish's own figures, and is given that many cells to draw.
   claim result.census.swimming() == @dish.swimmers.size
   claim result.census.settled == @dish.settled.size and result.census.poured == @dish.poured
+  claim result.census.sinking == @dish.swimmers.count(swimmer => swimmer.is_sinking)
   claim result.swimmers.size == speck.words_per_swimmer * result.census.swimming()
   claim grains_drawn + result.new_grains.size == result.census.settled
 

@@ -11,6 +11,7 @@ import ./print_picture
 import ./scene { Scene }
 import ./slice_picture
 import ./slide_picture
+import ./snapshot { Census }
 import ./studio
 
 // A slow machine runs the world slowly, and doesn't fall ever further behind.
@@ -76,7 +77,11 @@ fn play_until_gpu_is_lost(edit room: Darkroom) {
     if @is_hanging {
       // The dish stands still meanwhile, and is only emptied once its print is safely on the line.
       is_hung = await hang(world.grains, world.grain_count) else return
-      if is_hung { (room, world, ticks_due) = (fresh_dish(), Scene.new(), 1.0) }
+      if is_hung {
+        replace_dish(edit room, studio.census, world.grain_count)
+        (world, ticks_due) = (Scene.new(), 1.0)
+      }
+
       @is_hanging = false
     }
   }
@@ -98,6 +103,13 @@ fn unless_gpu_is_lost<T: Owned>(work: concurrent fn() -> T) -> T? {
       none
     },
   )
+}
+
+// This is the only way to be rid of a dish. Every cell that was let settle has to be on the line.
+fn replace_dish(edit room: Darkroom, census: Census, cells_on_line: Int) {
+  require census.settled + census.sinking == cells_on_line
+
+  room = fresh_dish()
 }
 
 fn fresh_dish() -> Darkroom { darkroom.open(u32(Random.below(1_000_000)), studio.slide) }

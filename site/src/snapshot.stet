@@ -14,10 +14,12 @@ pub data Snapshot {
   closeup: Closeup?,
 }
 
+// A cell that's `sinking` is also counted under its mood.
 pub data Census {
   hungry: Size = 0,
   content: Size = 0,
   overexposed: Size = 0,
+  sinking: Size = 0,
   settled: Size = 0,
   poured: Size = 0,
 }
@@ -28,6 +30,7 @@ pub fn Census.of(dish: Dish) -> Census {
   // The figures that the page shows add up too.
   claim result.swimming() + result.settled == result.poured
   claim result.settled == dish.settled.size and result.poured == dish.poured
+  claim result.sinking == dish.swimmers.count(swimmer => swimmer.is_sinking)
   claim result.hungry == dish.swimmers.count(swimmer => swimmer.mind.energy < mind.hungry_below)
   claim result.overexposed
     == dish.swimmers.count(swimmer => swimmer.mind.energy > mind.overexposed_above)
@@ -36,6 +39,7 @@ pub fn Census.of(dish: Dish) -> Census {
   for counted, swimmer in dish.swimmers {
     invariant census.swimming() == counted
 
+    if swimmer.is_sinking { census.sinking += 1 }
     match swimmer.mind.mood() {
       :hungry => census.hungry += 1
       :content => census.content += 1
