@@ -339,6 +339,7 @@ test "a print that's hung up as the first cells land gets those that were still 
   sink_every_cell(tab)
   expect becomes_true(5s, () => tab.is_enabled("Hang up"))
   tab.click("Hang up")
+  expect tab.is_visible("Waiting for the last cells to land.") and tab.is_disabled("Settle")
   expect_one_print_of_every_cell(tab)
 }
 

@@ -39,7 +39,7 @@ task work {
 // The visitor's print goes on the line, and their slide is left for Undo to bring back.
 fn clear_bench() {
   studio.set_lamp(Lamp {})
-  if studio.census.settled > 0 { await hang_up() }
+  if studio.census.settled > 0 or studio.is_settling { await hang_up() }
   if studio.slide_version > 0 {
     await draw(:fern, "A fern, wiped into the soot on the slide.")
   }
@@ -138,6 +138,7 @@ fn hang_up() {
   player.hang_up_print()
   studio.set_lamp(Lamp {})
   await say("The print goes on the line to dry.", 3)
+  await until not player.is_hanging
 }
 
 fn say(words: Str, seconds: Int) {

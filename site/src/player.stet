@@ -23,14 +23,14 @@ pub type Picture = dish | slide | print | microscope | slice
 
 pub var has_gpu: Bool? = none
 pub var is_slow = false
-var is_hanging = false
+pub var is_hanging = false
 var canvases = Map<Picture, HTMLCanvasElement>()
 
 pub fn show(picture: Picture, canvas: HTMLCanvasElement) { @canvases[picture] = canvas }
 
 pub fn slow_down(is_slow: Bool) { @is_slow = is_slow }
 
-// Hangs up the print after the next frame, and starts a fresh dish.
+// Hangs up the print once the last sinking cell has landed, and starts a fresh dish.
 pub fn hang_up_print() { @is_hanging = true }
 
 // A browser may take its GPU away, as after a long sleep, and then have none for a while.
@@ -74,7 +74,7 @@ fn play_until_gpu_is_lost(edit room: Darkroom) {
     world.ahead = F32(ticks_due)
     world.show_slide(studio.slide, studio.slide_version)
     for picture, canvas in @canvases { draw(picture, canvas, world) }
-    if @is_hanging {
+    if @is_hanging and not studio.is_settling {
       // The dish stands still meanwhile, and is only emptied once its print is safely on the line.
       is_hung = await hang(world.grains, world.grain_count) else return
       if is_hung {
@@ -89,7 +89,9 @@ fn play_until_gpu_is_lost(edit room: Darkroom) {
 
 fn next_frame() -> F64? { await unless_gpu_is_lost(() => await Window.next_frame()) }
 
+// Returns whether the print was hung. Blank paper isn't.
 fn hang(grains: Texture, cells: Int) -> Bool? {
+  if cells == 0 { return false }
   await unless_gpu_is_lost(() => await drying_line.hang(grains, cells))
 }
 

@@ -16,13 +16,19 @@ pub view PrintPanel() {
         on.mount={player.show(:print, element)}
       ></canvas>
       <div class="actions">
-        <button class="primary" on.click={studio.order(:settle)}>
+        <button class="primary" disabled={player.is_hanging} on.click={studio.order(:settle)}>
           <Icon name={icons.arrow_down_to_line}/>"Settle"
         </button>
-        <button disabled={studio.census.settled == 0} on.click={player.hang_up_print()}>
+        <button disabled={studio.census.settled == 0 or player.is_hanging} on.click={player.hang_up_print()}>
           <Icon name={icons.paperclip}/>"Hang up"
         </button>
-        <small class="muted">"A third of the fed cells sink each time."</small>
+        <small class="muted" role="status">
+          if player.is_hanging and studio.is_settling {
+            "Waiting for the last cells to land."
+          } else {
+            "A third of the fed cells sink each time."
+          }
+        </small>
       </div>
     </div>
     <Count census={studio.census}/>

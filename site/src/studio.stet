@@ -27,6 +27,9 @@ pub var subject: Cell? = none
 var orders = List<Order>()
 var projected_version = 0
 
+// Whether more cells are on their way to the paper.
+pub live is_settling = @census.sinking > 0 or @orders.any(next => next is :settle)
+
 pub fn advance(edit room: Darkroom, ticks: Int, grains_drawn: Size) -> Snapshot {
   if @projected_version != @slide_version {
     room.load(@slide)
