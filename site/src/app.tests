@@ -3,7 +3,7 @@ import shading { Rgb, Vec2, vec2 }
 import test_tabs { BrowserTab, becomes_true, css, open_tab, wait }
 import ./visit {
   color_in, color_near, colors_in, drag_across, fed_cells_in, is_dark, is_lamplit, is_pale,
-  is_leaf_green, is_paper, is_printed, open_page, redraw, redraw_on_new_gpu,
+  is_leaf_green, is_paper, is_printed, open_page, point_at_place, redraw, redraw_on_new_gpu,
 }
 
 with test_tabs
@@ -85,6 +85,21 @@ test "the slide can be inverted and sooted, and Undo takes back a whole stroke" 
   expect is_lamplit(color_near(tab, "#slide", open_water))
   tab.press("ctrl+z")
   expect tab.is_disabled("Undo")
+}
+
+test "after Ctrl+Z in the middle of a stroke, the rest of it can be undone too" {
+  set_time_limit(5m)
+  tab = open_page()
+  tab.click("Soot")
+  tab.type("Brush", "8")
+  point_at_place(tab, "#dish", ferns_heart)
+  tab.pointer_down()
+  tab.press("ctrl+z")
+  point_at_place(tab, "#dish", ferns_stalk)
+  tab.pointer_up()
+  tab.press("ctrl+z")
+  redraw(tab)
+  expect is_lamplit(color_near(tab, "#slide", ferns_stalk))
 }
 
 test "a fierce lamp drives the cells out of the light, and feeds those under the soot" {

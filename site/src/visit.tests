@@ -51,11 +51,15 @@ pub fn is_leaf_green(color: Rgb) -> Bool { color.g > 130 and color.g > max(color
 
 pub fn is_dark(color: Rgb) -> Bool { max(color.r, max(color.g, color.b)) < 90 }
 
+pub fn point_at_place(tab: BrowserTab, canvas: Str, place: Vec2) {
+  pixel = pixel_of(tab, canvas, place)
+  tab.point_at(css(canvas), F64(pixel.x), F64(pixel.y))
+}
+
 pub fn drag_across(tab: BrowserTab, canvas: Str, from: Vec2, to: Vec2, hold: Duration = 0s) {
-  (start, end) = (pixel_of(tab, canvas, from), pixel_of(tab, canvas, to))
-  tab.point_at(css(canvas), F64(start.x), F64(start.y))
+  point_at_place(tab, canvas, from)
   tab.pointer_down()
-  tab.point_at(css(canvas), F64(end.x), F64(end.y))
+  point_at_place(tab, canvas, to)
   wait(hold)
   tab.pointer_up()
 }
