@@ -40,7 +40,7 @@ task work {
 fn clear_bench() {
   studio.set_lamp(Lamp {})
   if studio.census.settled > 0 or studio.is_settling { await hang_up() }
-  if studio.slide_version > 0 {
+  if studio.drawing.version > 0 {
     await draw(:fern, "A fern, wiped into the soot on the slide.")
   }
 }

@@ -72,7 +72,7 @@ fn play_until_gpu_is_lost(edit room: Darkroom) {
     ticks_due -= ticks_due.floor()
     world.time += F32(ticks) / lamp.ticks_per_second
     world.ahead = F32(ticks_due)
-    world.show_slide(studio.slide, studio.slide_version)
+    world.show_slide(studio.drawing.slide, studio.drawing.version)
     for picture, canvas in @canvases { draw(picture, canvas, world) }
     if @is_hanging and not studio.is_settling {
       // The dish stands still meanwhile, and is only emptied once its print is safely on the line.
@@ -114,7 +114,7 @@ fn replace_dish(edit room: Darkroom, census: Census, cells_on_line: Int) {
   room = fresh_dish()
 }
 
-fn fresh_dish() -> Darkroom { darkroom.open(u32(Random.below(1_000_000)), studio.slide) }
+fn fresh_dish() -> Darkroom { darkroom.open(u32(Random.below(1_000_000)), studio.drawing.slide) }
 
 fn draw(picture: Picture, canvas: HTMLCanvasElement, world: Scene) {
   graphics.resize_to_display(canvas)

@@ -27,7 +27,7 @@ pub view SlidePanel() {
         <button class="ghost small" on.click={studio.change_slide(Slide.smoked())}>
           <Icon name={icons.square}/>"Blank"
         </button>
-        <button class="ghost small" on.click={studio.change_slide(studio.slide.inverted())}>
+        <button class="ghost small" on.click={studio.change_slide(studio.drawing.slide.inverted())}>
           <Icon name={icons.contrast}/>"Invert"
         </button>
         <uploads.FileButton
@@ -38,7 +38,7 @@ pub view SlidePanel() {
         >
           <Icon name={icons.image}/>"Photo"
         </uploads.FileButton>
-        <button class="ghost small" disabled={not studio.can_undo} on.click={studio.undo_drawing()}>
+        <button class="ghost small" disabled={not studio.drawing.can_undo()} on.click={studio.undo_drawing()}>
           <Icon name={icons.undo_2}/>"Undo"
         </button>
       </div>
