@@ -54,11 +54,13 @@ pub fn press(event: PointerEvent) {
   if @tool != :follow { artist.step_aside() }
   at = place_of(event)
   (@pressing, @place) = (event.id, at)
+
+  // Whatever the tool is, it may be changed for a brush before it's lifted.
+  studio.begin_drawing()
   match @tool {
-    :wipe | :soot => studio.begin_drawing()
     :pour => studio.order(:pour(at))
     :follow => studio.order(:follow(at))
-    :stir => {}
+    :wipe | :soot | :stir => {}
   }
 
   drag(at, at)
