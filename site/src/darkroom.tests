@@ -44,6 +44,16 @@ test "a fierce lamp drives the cells under the soot, and makes a negative" {
   expect percent_on_bars_under(Lamp { stops: 4 }) < 5
 }
 
+test "the page is handed a steady floor, even under the fiercest flicker" {
+  var room = open(1, Slide.smoked().inverted())
+  for _ in 0..10 {
+    room.tick(Lamp { stops: 4, hertz: 3 })
+
+    // No cell shades this corner, which is outside the glass.
+    expect room.snapshot(0).floor[0] > 0.999
+  }
+}
+
 test "in a bright light, overexposed cells lie behind their neighbors" {
   set_time_limit(120s)
   var room = open(1, bars())
