@@ -114,7 +114,9 @@ fn replace_dish(edit room: Darkroom, census: Census, cells_on_line: Int) {
   room = fresh_dish()
 }
 
-fn fresh_dish() -> Darkroom { darkroom.open(u32(Random.below(1_000_000)), studio.drawing.slide) }
+fn fresh_dish() -> Darkroom {
+  darkroom.open(u32(Random.below(1_000_000)), studio.drawing.slide)
+}
 
 fn draw(picture: Picture, canvas: HTMLCanvasElement, world: Scene) {
   graphics.resize_to_display(canvas)

@@ -19,7 +19,10 @@ pub view PrintPanel() {
         <button class="primary" disabled={player.is_hanging} on.click={studio.order(:settle)}>
           <Icon name={icons.arrow_down_to_line}/>"Settle"
         </button>
-        <button disabled={studio.census.settled == 0 or player.is_hanging} on.click={player.hang_up_print()}>
+        <button
+          disabled={studio.census.settled == 0 or player.is_hanging}
+          on.click={player.hang_up_print()}
+        >
           <Icon name={icons.paperclip}/>"Hang up"
         </button>
         <small class="muted" role="status">

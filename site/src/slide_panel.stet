@@ -38,7 +38,11 @@ pub view SlidePanel() {
         >
           <Icon name={icons.image}/>"Photo"
         </uploads.FileButton>
-        <button class="ghost small" disabled={not studio.drawing.can_undo()} on.click={studio.undo_drawing()}>
+        <button
+          class="ghost small"
+          disabled={not studio.drawing.can_undo()}
+          on.click={studio.undo_drawing()}
+        >
           <Icon name={icons.undo_2}/>"Undo"
         </button>
       </div>
