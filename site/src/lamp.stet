@@ -17,8 +17,15 @@ const soot_leak: F32 = 0.05
 const halo_share: F32 = 0.05
 const halo_radius = 5
 
+// These are the ranges of the two dials.
+pub const fewest_stops = -2.0
+pub const most_stops = 4.0
+pub const most_hertz = 3.0
+pub type Stops = F64 where fewest_stops <= it <= most_stops
+pub type Hertz = F64 where 0 <= it <= most_hertz
+
 // Each stop doubles the brightness, and a lamp with no `hertz` is steady.
-pub data Lamp { stops: F64 = 0, hertz: F64 = 0 }
+pub data Lamp { stops: Stops = 0, hertz: Hertz = 0 }
 
 // Where the lamp is in its beat one tick later. A beat runs from 0 to 1, and a lamp that's made
 // steady finishes its beat, so that it doesn't stay dark or jump.

@@ -26,3 +26,14 @@ test "the light is bright under clear glass, dim beside it and faint far away" {
   expect 255 < surface[spots.under(vec2(62, 120))] < 400
   expect 224 <= surface[spots.under(vec2(120, 40))] <= 225
 }
+
+test "at any setting and all through a beat, the glass passes its share of the lamp's light" (
+  setting: Lamp,
+) {
+  shares: [F32] = [soot_leak, 0.5, 1]
+  for power in powers(setting, 0, 10 * ticks_per_second) {
+    for k, light in light_through(shares, power) {
+      expect (F32(light) - shares[k] * power * usual_light).abs() <= 1
+    }
+  }
+}

@@ -12,8 +12,8 @@ pub view LampPanel() {
       <input
         id="brightness"
         type="range"
-        min="-2"
-        max="4"
+        min={lamp.fewest_stops}
+        max={lamp.most_stops}
         step="0.25"
         value={studio.setting.stops}
         on.input={adjust(Lamp { ..studio.setting, stops: value })}
@@ -26,7 +26,7 @@ pub view LampPanel() {
         id="flicker"
         type="range"
         min="0"
-        max="3"
+        max={lamp.most_hertz}
         step="0.1"
         value={studio.setting.hertz}
         on.input={adjust(Lamp { ..studio.setting, hertz: value })}
