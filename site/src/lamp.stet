@@ -61,6 +61,7 @@ fn blur_and_flip(image: [F32]) -> List<F32> {
   })
 }
 
+// A Light can hold the peak of the fiercest lamp's beat, so nothing is cut off.
 pub fn light_through(image: [F32], power: F32) -> List<Light> {
-  image.map(share => (share * power * usual_light).to_int_clamped(0, mind.brightest))
+  image.map(share => Light((share * power * usual_light).to_int_clamped()))
 }

@@ -2,7 +2,7 @@
 // know where it is, what's on the slide or what its neighbors are doing.
 
 // An amount of light, in the whole units that cross one spot of the dish in one tick.
-pub const brightest = 100_000
+pub const brightest = 150_000
 pub type Light = Int where 0 <= it <= brightest
 
 pub const full_energy = 140_000
