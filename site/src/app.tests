@@ -58,6 +58,32 @@ test "a line that's drawn on the dish shows on the slide, and the cells gather o
   expect tab.attribute(css(".dish .reach"), "r") == "6"
 }
 
+// Takes the hand from the middle of the dish to (120, 96), and drags it down to (120, 120).
+fn drag_by_keys(tab: BrowserTab) {
+  tab.focus(css(".dish"))
+  for _ in 0..3 { tab.press("shift+right") }
+  tab.key_down("space")
+  for _ in 0..12 { tab.press("down") }
+  tab.key_up("space")
+}
+
+test "a line can be drawn with the keyboard alone, and undone" {
+  set_time_limit(5m)
+  tab = open_page()
+  tab.press_in("Blank", "enter")
+  drag_by_keys(tab)
+  for _ in 0..2 { tab.press("shift+left") }
+  redraw(tab)
+  for y in [96, 108, 120] {
+    expect is_lamplit(color_near(tab, "#slide", vec2(120, F32(y))))
+  }
+
+  for y in [96, 120] { expect is_dark(color_near(tab, "#slide", vec2(108, F32(y)))) }
+  tab.press("ctrl+z")
+  redraw(tab)
+  expect is_dark(color_near(tab, "#slide", vec2(120, 96)))
+}
+
 test "flicker spreads fed cells out beyond a line's edges" {
   set_time_limit(5m)
   tab = open_page()
