@@ -1,6 +1,7 @@
 import math { tau }
 import shading { Rgb, Vec2, vec2 }
 import test_tabs { BrowserTab, becomes_true, css, open_tab, wait }
+import ./hand { Tool }
 import ./visit {
   color_in, color_near, colors_in, drag_across, fed_cells_in, is_dark, is_lamplit, is_pale,
   is_leaf_green, is_paper, is_printed, open_page, point_at_place, redraw, redraw_on_new_gpu,
@@ -256,6 +257,29 @@ test "the microscope shows the cell that was touched, with its eyespot, among it
   wait(100ms)
   redraw(tab)
   expect (body + subjects_colors(tab)).any(color => color.r > color.g + 60)
+}
+
+test "every tool can be used with the keyboard alone" {
+  set_time_limit(5m)
+  tool = each(Tool.all)
+  tab = open_page()
+  midway = vec2(120, 108)
+  tab.click("Follow")
+  drag_across(tab, "#dish", midway, midway)
+  wait(100ms)
+  tab.click("Blank")
+  if tool == :soot { tab.press_in("Invert", "enter") }
+  tab.press_in(tool.label, "enter")
+  before = lens(tab)
+  drag_by_keys(tab)
+  redraw(tab)
+  expect match tool {
+    :wipe => is_lamplit(color_near(tab, "#slide", midway))
+    :soot => is_dark(color_near(tab, "#slide", midway))
+    :stir => lens(tab).y > before.y + 3  // No cell swims half as far in one frame.
+    :pour => figures(tab) == [48_300, 0, 48_300]
+    :follow => (lens(tab) - vec2(120, 96)).length() < 3
+  }
 }
 
 test "a hungry cell hurries through the dark, unless it's in slow motion" {
