@@ -83,6 +83,8 @@ dialog.viewer { width: min(92vw, 100dvh - 8rem); max-width: none; }
 .easel { grid-area: easel; position: sticky; top: 1rem; align-self: start; display: grid; grid-template-columns: minmax(0, 1fr); gap: 0.6rem; justify-items: center; }
 .dish { position: relative; width: min(100%, max(100dvh - 7.5rem, 18rem)); }
 .dish .alert { position: absolute; inset: 45% 15% auto; }
+#keys { display: none; position: absolute; inset: auto 0 0; margin: 0; text-align: center; background: #0b0f0dcc; pointer-events: none; }
+.dish:focus-visible #keys { display: block; }
 .tools { justify-content: center; }
 .tools .brush { display: flex; align-self: center; align-items: center; gap: 0.5rem; }
 .brush input { width: 6rem; }

@@ -85,6 +85,18 @@ test "a line can be drawn with the keyboard alone, and undone" {
   expect is_dark(color_near(tab, "#slide", vec2(120, 96)))
 }
 
+test "a tool that Space is holding down is lifted when the dish loses the focus" {
+  set_time_limit(5m)
+  tab = open_page()
+  tab.click("Pour")
+  tab.focus(css(".dish"))
+  tab.key_down("space")
+  tab.key_repeat("space")
+  tab.focus("Blank")
+  wait(500ms)
+  expect figures(tab) == [48_300, 0, 48_300]
+}
+
 test "flicker spreads fed cells out beyond a line's edges" {
   set_time_limit(5m)
   tab = open_page()

@@ -15,11 +15,24 @@ live caption: Text = if hand.tool == :pour and studio.census.swimming() >= dish.
 
 pub view Easel() {
   <section class="easel" aria-label="Dish">
-    <div class="dish">
+    <div
+      class="dish"
+      tabindex="0"
+      role="application"
+      aria-label="Your hand over the dish"
+      aria-describedby="keys"
+      on.keydown={hand.press_key(event)}
+      on.keyup={if event.key == " " { hand.release_keys() }}
+      on.blur={
+        hand.release_keys()
+        hand.leave()
+      }
+    >
       <Surface
         picture={:dish}
         label="A dish of swimming algae, which gather into a green picture of the slide."
       />
+      <p id="keys">"Arrows move, faster with Shift. Hold Space to use the tool."</p>
       if player.has_gpu == false {
         <p class="alert">"This page needs a browser with WebGPU."</p>
       }

@@ -4,6 +4,7 @@ import ./artist
 import ./closeup
 import ./darkroom
 import ./dish_picture { camera }
+import ./spots
 import ./studio
 import ./water
 
@@ -18,13 +19,20 @@ pub table Tool | label: Str | hint: Str {
 pub var tool = Tool.wipe
 pub var brush_radius = 3.0
 
-// Where the pointer is, while it's over the dish or the slide.
+// Where the hand is, while it's over the dish or the slide.
 pub var place: Vec2? = none
 
-// The pointer that's down. A second finger is ignored, or a line would be drawn between the two.
-var pressing: Int? = none
+type Grip = pointer(id: Int) | keys
 
-// How far from the pointer the tool has an effect.
+// What's holding the tool down. A second finger is ignored, or a line would be drawn between the
+// two.
+var pressing: Grip? = none
+
+// How many spots an arrow key moves the hand, without Shift and with it.
+const short_step: F32 = 2
+const long_step: F32 = 8
+
+// How far from the hand the tool has an effect.
 pub live reach = match @tool {
   :wipe | :soot => @brush_radius
   :stir => F64(water.rod_reach) / 2
@@ -49,11 +57,39 @@ pub fn pick_up(chosen: Tool) {
 pub fn resize_brush(radius: F64) { @brush_radius = radius }
 
 pub fn press(event: PointerEvent) {
-  if event.button != 0 or @pressing is not none { return }
+  if event.button == 0 { put_down(:pointer(event.id), place_of(event)) }
+}
+
+pub fn move(event: PointerEvent) { move_to(:pointer(event.id), place_of(event)) }
+
+pub fn release(event: PointerEvent) { lift(:pointer(event.id)) }
+
+// The arrows move the hand, and Space is its button.
+pub fn press_key(event: KeyEvent) {
+  if event.ctrl or event.alt or event.meta { return }
+
+  at = @place else spots.center
+  if event.key == " " {
+    put_down(:keys, at)
+  } else {
+    step = (arrow(event.key) else return) * if event.shift { long_step } else { short_step }
+    move_to(:keys, (at + step).max(Vec2.zero()).min(spots.center * 2))
+  }
+
+  event.prevent_default()
+}
+
+pub fn release_keys() { lift(:keys) }
+
+pub fn leave() {
+  if @pressing is none { @place = none }
+}
+
+fn put_down(grip: Grip, at: Vec2) {
+  if @pressing is not none { return }
 
   if @tool != :follow { artist.step_aside() }
-  at = place_of(event)
-  (@pressing, @place) = (event.id, at)
+  (@pressing, @place) = (grip, at)
 
   // Whatever the tool is, it may be changed for a brush before it's lifted.
   studio.begin_drawing()
@@ -66,20 +102,15 @@ pub fn press(event: PointerEvent) {
   drag(at, at)
 }
 
-pub fn move(event: PointerEvent) {
-  if @pressing is some(id) and id != event.id { return }
+fn move_to(grip: Grip, to: Vec2) {
+  if @pressing is some(holder) and holder != grip { return }
 
-  to = place_of(event)
   if @pressing is not none { drag(@place else to, to) }
   @place = to
 }
 
-pub fn release(event: PointerEvent) {
-  if @pressing == event.id { @pressing = none }
-}
-
-pub fn leave() {
-  if @pressing is none { @place = none }
+fn lift(grip: Grip) {
+  if @pressing == grip { @pressing = none }
 }
 
 fn drag(from: Vec2, to: Vec2) {
@@ -93,4 +124,12 @@ fn drag(from: Vec2, to: Vec2) {
 
 fn place_of(event: PointerEvent) -> Vec2 {
   camera.top_left + vec2(F32(event.x), F32(event.y)) / F32(max(event.width, 1.0)) * camera.size
+}
+
+table arrow(key: Str) -> Vec2? {
+  "ArrowLeft"  => vec2(-1, 0)
+  "ArrowRight" => vec2(1, 0)
+  "ArrowUp"    => vec2(0, -1)
+  "ArrowDown"  => vec2(0, 1)
+  else         => none
 }
