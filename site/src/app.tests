@@ -450,6 +450,42 @@ test "left alone, the artist hangs up four prints and then stops" {
   expect figures(tab) == [60_000, 0, 60_000]
 }
 
+type Work = wiping | sooting | settling | hanging
+
+test "the browser asks before a reload loses anything that the visitor has made" {
+  set_time_limit(5m)
+  tab = open_page()
+  match each(Work.all) {
+    :wiping => drag_across(tab, "#dish", open_water, open_water)
+    :sooting => {
+      tab.click("Soot")
+      drag_by_keys(tab)
+    }
+    :settling => tab.click("Settle")
+    :hanging => {
+      // The artist has let these cells settle.
+      expect becomes_true(40s, () => tab.is_enabled("Hang up"))
+      tab.click("Hang up")
+    }
+  }
+
+  tab.reload()
+  expect tab.browser_messages() == ["Leave site?"]
+}
+
+test "a visitor who has only looked round isn't asked before leaving" {
+  set_time_limit(5m)
+  tab = open_page()
+  tab.click("Moth")
+  tab.type("Flicker", "2")
+  tab.click("Follow")
+  drag_across(tab, "#dish", open_water, open_water)
+  tab.click("Watch the artist")
+  wait(1s)
+  tab.reload()
+  expect tab.browser_messages().is_empty()
+}
+
 test "on a phone, nothing is too wide, and the dish stays in view" {
   set_time_limit(5m)
   tab = open_page()
