@@ -4,6 +4,7 @@ import ./artist
 import ./closeup
 import ./darkroom
 import ./dish_picture { camera }
+import ./leaving
 import ./spots
 import ./studio
 import ./water
@@ -114,6 +115,7 @@ fn lift(grip: Grip) {
 }
 
 fn drag(from: Vec2, to: Vec2) {
+  if @tool is :wipe | :soot { leaving.note_work() }
   match @tool {
     :wipe => studio.stroke(from, to, F32(@brush_radius), 1)
     :soot => studio.stroke(from, to, F32(@brush_radius), 0)

@@ -1,6 +1,7 @@
 import browser
 import icons { Icon }
 import ./artist
+import ./leaving
 import ./player
 import ./snapshot { Census }
 import ./studio
@@ -16,13 +17,10 @@ pub view PrintPanel() {
         on.mount={player.show(:print, element)}
       ></canvas>
       <div class="actions">
-        <button class="primary" disabled={player.is_hanging} on.click={studio.order(:settle)}>
+        <button class="primary" disabled={player.is_hanging} on.click={settle()}>
           <Icon name={icons.arrow_down_to_line}/>"Settle"
         </button>
-        <button
-          disabled={studio.census.settled == 0 or player.is_hanging}
-          on.click={player.hang_up_print()}
-        >
+        <button disabled={studio.census.settled == 0 or player.is_hanging} on.click={hang_up()}>
           <Icon name={icons.paperclip}/>"Hang up"
         </button>
         <small class="muted" role="status">
@@ -36,6 +34,16 @@ pub view PrintPanel() {
     </div>
     <Count census={studio.census}/>
   </section>
+}
+
+fn settle() {
+  leaving.note_work()
+  studio.order(:settle)
+}
+
+fn hang_up() {
+  leaving.note_work()
+  player.hang_up_print()
 }
 
 view Count(census: Census) {
