@@ -50,6 +50,9 @@ export fn Darkroom.obey(edit self, order: Order) {
   claim @dish.poured == old @dish.poured + if order is :pour(_) { min(300, room_left) } else { 0 }
   claim if order is :stir(_, _) | :follow(_) { identical(@dish, old @dish) }
 
+  // Only Settle lets a cell sink.
+  claim if order is not :settle { dish.sinks_no_more(old @dish.swimmers, @dish.swimmers) }
+
   // Only the rod stirs the water.
   claim match order {
     :stir(from, to) => identical(@current, water.after_stirring(old @current, from, to))

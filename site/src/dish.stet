@@ -2,7 +2,7 @@
 // through these methods, so its claims hold whatever they do.
 import math { tau }
 import random { Rng }
-import shading { Vec2, direction }
+import shading { Vec2, direction, vec2 }
 import ./cell { Cell }
 import ./light
 import ./mind { Light }
@@ -35,6 +35,9 @@ pub type Dish {
   claim every method { (old @settled).is_prefix_of(@settled) }
   claim every pub method except [step] { is_undisturbed(old @swimmers, @swimmers) }
   claim every pub method except [step, drift] { is_unmoved(old @swimmers, @swimmers) }
+
+  // No cell begins to sink unless it's let.
+  claim every pub method except [step, let_some_settle] { sinks_no_more(old @swimmers, @swimmers) }
 
 pub fn Dish.new(seed: u32) -> Dish { Dish { rng: random.new(seed) } }
 
@@ -201,8 +204,8 @@ spec fn is_counted_once(id: Int, swimmers: [Cell], settled: [Grain]) -> Bool {
   swimmers.count(swimmer => swimmer.id == id) + settled.count(grain => grain.id == id) == 1
 }
 
-// The cells that were there have at most been carried along or begun to sink, and the newcomers
-// have met no light yet.
+// The cells that were there have at most been carried along, or begun to sink if they were fed. The
+// newcomers are afloat and at rest, and have met no light yet.
 pub spec fn is_undisturbed(before: [Cell], after: [Cell]) -> Bool {
   before.size <= after.size and every k, now in after {
     if k < before.size {
@@ -210,10 +213,15 @@ pub spec fn is_undisturbed(before: [Cell], after: [Cell]) -> Bool {
         ..before[k],
         at: now.at,
         heading: now.heading,
-        is_sinking: now.is_sinking,
+        is_sinking: before[k].is_sinking
+          or (now.is_sinking and before[k].mind.energy >= mind.hungry_below),
       })
     } else {
-      now.absorbed == 0
+      not now.is_sinking
+        and now.speed == 0
+        and now.veer == vec2(1, 0)
+        and now.dive == 0
+        and now.absorbed == 0
         and now.on_eyespot == 0
         and now.mind.readings.all(reading => reading == 0)
         and now.mind.energy < mind.hungry_below
@@ -224,6 +232,12 @@ pub spec fn is_undisturbed(before: [Cell], after: [Cell]) -> Bool {
 pub spec fn is_unmoved(before: [Cell], after: [Cell]) -> Bool {
   before.size <= after.size and every k, was in before {
     identical((after[k].at, after[k].heading), (was.at, was.heading))
+  }
+}
+
+pub spec fn sinks_no_more(before: [Cell], after: [Cell]) -> Bool {
+  every k, now in after {
+    not now.is_sinking or (k < before.size and before[k].is_sinking)
   }
 }
 
