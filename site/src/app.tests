@@ -450,6 +450,18 @@ test "left alone, the artist hangs up four prints and then stops" {
   expect figures(tab) == [60_000, 0, 60_000]
 }
 
+test "the page's memory doesn't grow with each frame" {
+  set_time_limit(5m)
+  tab = open_page()
+  tab.click("Take over")
+  tab.click("Slow motion")
+  tab.set_frame_rate(60)
+  wait(5s)
+  before = tab.memory()
+  wait(15s)
+  expect tab.memory() - before < 30_000
+}
+
 type Work = wiping | sooting | settling | hanging
 
 test "the browser asks before a reload loses anything that the visitor has made" {
