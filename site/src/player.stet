@@ -22,6 +22,7 @@ const slow_pace = 0.2
 pub type Picture = dish | slide | print | microscope | slice
 
 pub var has_gpu: Bool? = none
+var gpus_lost = 0
 pub var is_slow = false
 pub var is_hanging = false
 var canvases = Map<Picture, HTMLCanvasElement>()
@@ -40,6 +41,7 @@ task find_gpu {
     if @has_gpu == true {
       await gpu.lost()
       @has_gpu = none
+      @gpus_lost += 1
     }
 
     await sleep(2s)
@@ -56,11 +58,15 @@ task play {
 }
 
 fn play_until_gpu_is_lost(edit room: Darkroom) {
+  lost_before = @gpus_lost
   var world = Scene.new()
-  var last_frame = await next_frame() else return
-  var ticks_due = 1.0
+  var last_frame = await Window.next_frame(), ticks_due = 1.0
   loop {
-    now = await next_frame() else return
+    now = await Window.next_frame()
+
+    // A hidden tab may have a new GPU by its next frame, which can't draw the old one's Scene.
+    if @gpus_lost != lost_before { return }
+
     pace = if @is_slow { slow_pace } else { 1.0 }
     ticks = min((now - last_frame) / 1000 * lamp.ticks_per_second * pace, most_ticks_per_frame)
     last_frame = now
@@ -87,19 +93,12 @@ fn play_until_gpu_is_lost(edit room: Darkroom) {
   }
 }
 
-fn next_frame() -> F64? { await unless_gpu_is_lost(() => await Window.next_frame()) }
-
-// Returns whether the print was hung. Blank paper isn't.
+// Returns whether the print was hung, which blank paper isn't. It's none if the GPU is lost first,
+// since a read from that would never end.
 fn hang(grains: Texture, cells: Int) -> Bool? {
   if cells == 0 { return false }
-  await unless_gpu_is_lost(() => await drying_line.hang(grains, cells))
-}
-
-// Every wait that holds a Scene goes through this. A hidden tab may have a new GPU by its next
-// frame, which can't draw the old one's Scene, and a read from a lost GPU never ends.
-fn unless_gpu_is_lost<T: Owned>(work: concurrent fn() -> T) -> T? {
   await race(
-    () => some(await work()),
+    () => some(await drying_line.hang(grains, cells)),
     () => {
       await until @has_gpu != true
       none
