@@ -98,6 +98,7 @@ dialog.viewer { width: min(92vw, 100dvh - 8rem); max-width: none; }
 .surface circle { fill: none; vector-effect: non-scaling-stroke; }
 .surface .lens { stroke: white; stroke-width: 1.5px; opacity: 0.85; }
 .surface .reach { stroke: var(--lamp); opacity: 0.7; }
+.dish:focus-visible .reach { stroke-width: 3px; opacity: 1; fill: #0008; }
 
 @media (max-width: 62rem) {
   .darkroom { grid-template: "title title" "easel easel" "left right" / 1fr 1fr; }
