@@ -163,6 +163,26 @@ test "a fierce lamp drives the cells out of the light, and feeds those under the
   expect under_soot.g > max(under_soot.r, under_soot.b) + 20
 }
 
+test "from ×2.0 through ×3.4, the lamp's note warns that the picture washes out" {
+  set_time_limit(5m)
+  tab = open_page()
+  for (stops, shown, note) in [
+    ("0.75", "×1.7", "Harsh."),
+    ("1", "×2.0", "The picture washes out"),
+    ("1.25", "×2.4", "The picture washes out"),
+    ("1.5", "×2.8", "The picture washes out"),
+    ("1.75", "×3.4", "The picture washes out"),
+    ("2", "×4.0", "Fierce."),
+  ] {
+    tab.type("Brightness", stops)
+    expect tab.texts(css("#brightness-value")) == [shown] and tab.has_text(css("#forecast"), note)
+  }
+
+  tab.type("Brightness", "1.25")
+  tab.type("Flicker", "2")
+  expect tab.has_text(css("#forecast"), "Too fast.")
+}
+
 fn figures(tab: BrowserTab) -> List<Int> {
   tab.texts(css(".sum b")).filter_map(text => text.replace(",", "").to_int())
 }
