@@ -16,7 +16,7 @@ fn Darkroom.percent_on_bars(self) -> Int {
   100 * @dish.swimmers.count(swimmer => is_on_bar(swimmer.at)) / @dish.swimmers.size
 }
 
-fn percent_on_bars_under(setting: Lamp) -> Int {
+pub fn percent_on_bars_under(setting: Lamp) -> Int {
   var room = open(1, bars())
   room.expose(setting, 12)
   room.percent_on_bars()
