@@ -54,6 +54,10 @@ fn forecast(setting: Lamp) -> Str {
     return "Fierce. The cells hide under the soot, and make a negative."
   }
 
+  if setting.stops >= 1 {
+    return "Too bright. The picture washes out, as the cells leave the clear glass."
+  }
+
   if setting.stops >= 0.75 {
     return "Harsh. Cells turn gold, and dive behind their neighbors."
   }
