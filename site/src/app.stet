@@ -8,10 +8,13 @@ import ./easel { Easel }
 import ./lamp_panel { LampPanel }
 import ./microscope_panel { MicroscopePanel }
 import ./print_panel { PrintPanel }
+import ./print_picture { GpuWait, ShaderWait }
 import ./slide_panel { SlidePanel }
 import ./studio
 
 const config = site.Config { wasm: ["site/src/darkroom"] }
+
+with GpuWait = ShaderWait {}
 
 view Page() {
   var listener = shortcuts.Listener()

@@ -5,13 +5,10 @@ import ./hand { Tool }
 import ./visit {
   color_in, color_near, colors_in, drag_across, fed_cells_in, is_dark, is_lamplit, is_pale,
   is_leaf_green, is_paper, is_printed, open_page, point_at_place, redraw, redraw_on_new_gpu,
+  figures, lens, choose_photo, ferns_stalk, ferns_heart, open_water,
 }
 
 with test_tabs
-
-const ferns_stalk = vec2(87.5, 174)
-const ferns_heart = vec2(87, 115)
-const open_water = vec2(172, 110)
 
 test "the cells develop the fern, and it's still there after the GPU has been lost" {
   set_time_limit(5m)
@@ -183,10 +180,6 @@ test "from ×2.0 through ×3.4, the lamp's note warns that the picture washes ou
   expect tab.has_text(css("#forecast"), "Too fast.")
 }
 
-fn figures(tab: BrowserTab) -> List<Int> {
-  tab.texts(css(".sum b")).filter_map(text => text.replace(",", "").to_int())
-}
-
 test "settled cells make a print, which outlasts the slide and the GPU" {
   set_time_limit(5m)
   tab = open_page()
@@ -230,12 +223,6 @@ test "the rod drags fed cells out into the dark" {
   drag_across(tab, "#dish", vec2(60, 110), open_water)
   wait(1s)
   expect fed_cells_in(tab, from, to) > 8
-}
-
-fn lens(tab: BrowserTab) -> Vec2 {
-  [x, y] = ["cx", "cy"].filter_map(name => tab.attribute(css(".lens"), name)?.to_float())
-    else panic("the lens has a place")
-  vec2(F32(x), F32(y))
 }
 
 test "whenever the GPU goes and comes back, the same dish swims on and is drawn" {
@@ -377,12 +364,6 @@ test "every cell can settle, and more can then be poured in" {
   drag_across(tab, "#dish", open_water, open_water)
   redraw(tab)
   expect figures(tab) == [300, 48_000, 48_300] and not tab.is_visible("No cell is swimming.")
-}
-
-fn choose_photo(tab: BrowserTab, bytes: [u8]) {
-  tab.add_file("photo.png", "image/png", bytes)
-  tab.type(css("input[type=file]"), "photo.png")
-  wait(500ms)
 }
 
 test "a file that isn't a picture leaves the slide as it was" {

@@ -1,5 +1,6 @@
 // The print, as it looks in daylight: green grains on a sheet of rag paper.
 import browser
+import gpu
 import graphics { Frame, RenderPass, Texture }
 import shading { Rgb, Vec2, black, exp, noise, rgb, smoothstep, vec2 }
 import ./dish_picture { camera }
@@ -9,6 +10,19 @@ import ./spots
 const absorption = rgb(1.6, 0.75, 1.85)
 
 const saved_pixels = 1200
+
+// Lifting a print has to wait for the GPU. In a test's browser that takes no time, so the wait is a
+// port, which a test can hold up.
+pub port GpuWait { until_ready() within forever -> ready }
+
+pub data ShaderWait {}
+
+pub ShaderWait is GpuWait {
+  fn until_ready(self) -> GpuWait.until_ready {
+    await gpu.compiled()
+    :ready
+  }
+}
 
 pub fn draw(canvas: HTMLCanvasElement, grains: Texture) {
   Frame.new(canvas).render_to_screen(black, (edit pass) => paint(edit pass, grains))
@@ -21,6 +35,7 @@ pub fn to_png(grains: Texture) -> Blob {
     black.opaque(),
     (edit pass) => paint(edit pass, grains),
   )
+  _ = await GpuWait.until_ready()
   var bytes = List<u8>()
   for pixel in await sheet.read() { bytes.put_le32(pixel) }
 

@@ -3,6 +3,10 @@ import shading { Rgb, Vec2, black, rgb, vec2 }
 import test_tabs { BrowserTab, css, open_blank_tab, wait }
 import ./dish_picture
 
+pub const ferns_stalk = vec2(87.5, 174)
+pub const ferns_heart = vec2(87, 115)
+pub const open_water = vec2(172, 110)
+
 // The software GPU is slow, so drawing is off except while a test looks.
 pub fn open_page() -> BrowserTab {
   tab = open_blank_tab()
@@ -99,3 +103,19 @@ fn color_at(tab: BrowserTab, canvas: Str, pixel: Vec2) -> Rgb {
 }
 
 pub fn is_pale(color: Rgb) -> Bool { color.b > 150 and color.g > color.r }
+
+pub fn figures(tab: BrowserTab) -> List<Int> {
+  tab.texts(css(".sum b")).filter_map(text => text.replace(",", "").to_int())
+}
+
+pub fn lens(tab: BrowserTab) -> Vec2 {
+  [x, y] = ["cx", "cy"].filter_map(name => tab.attribute(css(".lens"), name)?.to_float())
+    else panic("the lens has a place")
+  vec2(F32(x), F32(y))
+}
+
+pub fn choose_photo(tab: BrowserTab, bytes: [u8]) {
+  tab.add_file("photo.png", "image/png", bytes)
+  tab.type(css("input[type=file]"), "photo.png")
+  wait(500ms)
+}
