@@ -16,18 +16,28 @@ const config = site.Config { wasm: ["site/src/darkroom"] }
 
 with GpuWait = ShaderWait {}
 
+type Shortcut = undo | redo
+
 view Page() {
   var listener = shortcuts.Listener()
-  live commands = [shortcuts.Command { id: 0, label: "Undo", keys: "mod+z" }]
+  live commands = [
+    shortcuts.Command { id: Shortcut.undo, label: "Undo", keys: "mod+z" },
+    shortcuts.Command { id: Shortcut.redo, label: "Redo", keys: "mod+shift+z" },
+  ]
 
-  fn undo() {
+  fn run(shortcut: Shortcut) {
+    if shortcut == :redo and not studio.drawing.can_redo() { return }
+
     artist.step_aside()
-    studio.undo_drawing()
+    match shortcut {
+      :undo => studio.undo_drawing()
+      :redo => studio.redo_drawing()
+    }
   }
 
   <main
     class="darkroom dark"
-    on.keydown={if @listener.press(event, @commands) is not none { undo() }}
+    on.keydown={if @listener.press(event, @commands) is some(shortcut) { run(shortcut) }}
   >
     <header>
       <h1>"A Photograph That Swims"</h1>

@@ -138,6 +138,46 @@ test "after Ctrl+Z in the middle of a stroke, the rest of it can be undone too" 
   expect is_lamplit(color_near(tab, "#slide", ferns_stalk))
 }
 
+// Stroke A is the highest of four level ones, and D is the lowest.
+fn height_of_stroke(name: Char) -> F32 { 50 + 30 * F32(Int(name) - Int('A')) }
+
+fn draw_stroke(tab: BrowserTab, name: Char) {
+  drag_across(tab, "#dish", vec2(70, height_of_stroke(name)), vec2(120, height_of_stroke(name)))
+}
+
+fn strokes_on_slide(tab: BrowserTab) -> Text {
+  redraw(tab)
+  var found = ""
+  for name in "ABCD".chars {
+    if is_lamplit(color_near(tab, "#slide", vec2(96, height_of_stroke(name)))) {
+      found.push_char(name)
+    }
+  }
+
+  found
+}
+
+test "Redo brings back what was undone, until the slide is changed in another way" {
+  set_time_limit(5m)
+  tab = open_page()
+  tab.press("ctrl+shift+z")
+  expect tab.is_disabled("Redo") and tab.is_visible("Take over")
+  tab.click("Blank")
+  for name in "ABC".chars { draw_stroke(tab, name) }
+  for _ in 0..2 { tab.click("Undo") }
+  expect strokes_on_slide(tab) == "A"
+  tab.click("Redo")
+  expect strokes_on_slide(tab) == "AB" and tab.is_enabled("Redo")
+  draw_stroke(tab, 'D')
+  expect tab.is_disabled("Redo")
+  tab.press("ctrl+shift+z")
+  expect strokes_on_slide(tab) == "ABD"
+  tab.press("ctrl+z")
+  expect strokes_on_slide(tab) == "AB"
+  tab.press("ctrl+shift+z")
+  expect strokes_on_slide(tab) == "ABD" and tab.is_disabled("Redo")
+}
+
 test "a fierce lamp drives the cells out of the light, and feeds those under the soot" {
   set_time_limit(5m)
   tab = open_page()

@@ -13,7 +13,9 @@ const saved_pixels = 1200
 
 // Lifting a print has to wait for the GPU. In a test's browser that takes no time, so the wait is a
 // port, which a test can hold up.
-pub port GpuWait { until_ready() within forever -> ready }
+pub port GpuWait {
+  until_ready() within forever -> ready
+}
 
 pub data ShaderWait {}
 

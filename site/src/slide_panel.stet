@@ -20,7 +20,25 @@ action open_photo(file: File) {
 
 pub view SlidePanel() {
   <section aria-labelledby="slide-title" on.click={artist.step_aside()}>
-    <h2 id="slide-title">"Slide"</h2>
+    <header>
+      <h2 id="slide-title">"Slide"</h2>
+      <div>
+        <button
+          class="ghost small"
+          disabled={not studio.drawing.can_undo()}
+          on.click={studio.undo_drawing()}
+        >
+          <Icon name={icons.undo_2}/>"Undo"
+        </button>
+        <button
+          class="ghost small"
+          disabled={not studio.drawing.can_redo()}
+          on.click={studio.redo_drawing()}
+        >
+          <Icon name={icons.redo_2}/>"Redo"
+        </button>
+      </div>
+    </header>
     <div class="beside">
       <Surface picture={:slide} label="The slide of smoked glass that the lamp shines through."/>
       <div class="actions">
@@ -38,13 +56,6 @@ pub view SlidePanel() {
         >
           <Icon name={icons.image}/>"Photo"
         </uploads.FileButton>
-        <button
-          class="ghost small"
-          disabled={not studio.drawing.can_undo()}
-          on.click={studio.undo_drawing()}
-        >
-          <Icon name={icons.undo_2}/>"Undo"
-        </button>
       </div>
     </div>
     <div class="plates" role="group" aria-label="Ready-made slides">

@@ -53,3 +53,5 @@ pub fn stroke(from: Vec2, to: Vec2, radius: F32, clarity: F32) {
 pub fn change_slide(take next: Slide) { @drawing.replace(next) }
 
 pub fn undo_drawing() { @drawing.undo() }
+
+pub fn redo_drawing() { @drawing.redo() }
