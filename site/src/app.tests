@@ -3,9 +3,9 @@ import shading { Rgb, Vec2, vec2 }
 import test_tabs { BrowserTab, becomes_true, css, open_tab, wait }
 import ./hand { Tool }
 import ./visit {
-  color_in, color_near, colors_in, drag_across, fed_cells_in, is_dark, is_lamplit, is_pale,
-  is_leaf_green, is_paper, is_printed, open_page, point_at_place, redraw, redraw_on_new_gpu,
-  figures, lens, choose_photo, ferns_stalk, ferns_heart, open_water,
+  color_in, color_near, colors_in, drag_across, drag_by_keys, fed_cells_in, is_dark, is_lamplit,
+  is_pale, is_leaf_green, is_paper, is_printed, open_page, point_at_place, redraw, reload,
+  redraw_on_new_gpu, figures, lens, choose_photo, ferns_stalk, ferns_heart, open_water,
 }
 
 with test_tabs
@@ -54,15 +54,6 @@ test "a line that's drawn on the dish shows on the slide, and the cells gather o
   expect is_leaf_green(color_near(tab, "#dish", on_line))
   expect is_dark(color_near(tab, "#dish", mirrored))
   expect tab.attribute(css(".dish .reach"), "r") == "6"
-}
-
-// Takes the hand from the middle of the dish to (120, 96), and drags it down to (120, 120).
-fn drag_by_keys(tab: BrowserTab) {
-  tab.focus(css(".dish"))
-  for _ in 0..3 { tab.press("shift+right") }
-  tab.key_down("space")
-  for _ in 0..12 { tab.press("down") }
-  tab.key_up("space")
 }
 
 test "a line can be drawn with the keyboard alone, and undone" {
@@ -176,6 +167,8 @@ test "Redo brings back what was undone, until the slide is changed in another wa
   expect strokes_on_slide(tab) == "AB"
   tab.press("ctrl+shift+z")
   expect strokes_on_slide(tab) == "ABD" and tab.is_disabled("Redo")
+  reload(tab)
+  expect strokes_on_slide(tab) == "ABD"
 }
 
 test "a fierce lamp drives the cells out of the light, and feeds those under the soot" {
@@ -503,17 +496,12 @@ test "the page's memory doesn't grow with each frame" {
   expect tab.memory() - before < 30_000
 }
 
-type Work = wiping | sooting | settling | hanging
+type Work = settling | hanging
 
-test "the browser asks before a reload loses anything that the visitor has made" {
+test "the browser asks before a reload loses a print that the visitor has yet to hang" {
   set_time_limit(5m)
   tab = open_page()
   match each(Work.all) {
-    :wiping => drag_across(tab, "#dish", open_water, open_water)
-    :sooting => {
-      tab.click("Soot")
-      drag_by_keys(tab)
-    }
     :settling => tab.click("Settle")
     :hanging => {
       // The artist has let these cells settle.

@@ -1,6 +1,7 @@
 // An artist who shows what can be done, and steps aside as soon as the visitor takes over.
 import math { tau }
 import shading { Vec2, direction }
+import ./cabinet
 import ./lamp { Lamp, ticks_per_second }
 import ./plates { Plate }
 import ./player
@@ -14,6 +15,8 @@ pub var remark = ""
 // Where the artist's brush, rod or pipette is.
 pub var place: Vec2? = none
 
+var has_looked = false
+
 pub fn start() { @is_working = true }
 
 // The visitor gets a steady lamp, whatever the artist was in the middle of.
@@ -24,8 +27,14 @@ pub fn step_aside() {
   studio.set_lamp(Lamp {})
 }
 
+// For a visitor who has been here before, the artist waits to be asked.
+task look_for_kept_work {
+  if await cabinet.holds_anything() { step_aside() }
+  @has_looked = true
+}
+
 task work {
-  run while @is_working
+  run while @is_working and @has_looked
 
   await clear_bench()
   await show_flicker()
@@ -103,11 +112,11 @@ fn show_pouring() {
 
 fn draw(plate: Plate, words: Str) {
   @remark = words
-  studio.change_slide(Slide.smoked())
+  studio.change_slide(:artist, Slide.smoked())
   marks = plate.sketch().marks
   for batch in marks.chunks(marks.size.ceil_div(8 * ticks_per_second)) {
     for mark in batch {
-      studio.stroke(mark.from, mark.to, mark.radius, mark.clarity)
+      studio.stroke(:artist, mark.from, mark.to, mark.radius, mark.clarity)
       @place = mark.to
     }
 

@@ -40,6 +40,11 @@ pub fn Drawing.replace(edit self, take next: Slide) {
   @version += 1
 }
 
+// Begins again from this slide, with nothing to undo or redo.
+pub fn Drawing.start_over(edit self, take first: Slide) {
+  self = Drawing { slide: first, version: @version + 1 }
+}
+
 pub fn Drawing.undo(edit self) {
   @begin_step()
   @history.undo(edit @slide)

@@ -4,7 +4,6 @@ import ./artist
 import ./closeup
 import ./darkroom
 import ./dish_picture { camera }
-import ./leaving
 import ./spots
 import ./studio
 import ./water
@@ -115,10 +114,9 @@ fn lift(grip: Grip) {
 }
 
 fn drag(from: Vec2, to: Vec2) {
-  if @tool is :wipe | :soot { leaving.note_work() }
   match @tool {
-    :wipe => studio.stroke(from, to, F32(@brush_radius), 1)
-    :soot => studio.stroke(from, to, F32(@brush_radius), 0)
+    :wipe => studio.stroke(:visitor, from, to, F32(@brush_radius), 1)
+    :soot => studio.stroke(:visitor, from, to, F32(@brush_radius), 0)
     :stir => studio.order(:stir(from, to))
     :pour | :follow => {}
   }

@@ -1,9 +1,11 @@
 // The slide: a plate of smoked glass, which lets light through wherever it has been wiped.
+import bytes { Bytes }
 import shading { Vec2, mix, saturate }
 import ./spots
 
 // A spot's clarity is 0 where the soot is whole, and 255 where the glass is clear.
 pub data Slide { clarity: List<u8> } where clarity.size == spots.count
+pub Slide is Bytes
 
 pub fn Slide.smoked() -> Slide { Slide { clarity: List.filled(spots.count, 0) } }
 

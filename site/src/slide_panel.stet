@@ -12,7 +12,7 @@ action open_photo(file: File) {
   restart if running
 
   if await photo.to_slide(file) is some(made) {
-    studio.change_slide(made)
+    studio.change_slide(:visitor, made)
   } else {
     toasts.show("That file isn't a picture that this browser can read.", kind: :error)
   }
@@ -42,10 +42,13 @@ pub view SlidePanel() {
     <div class="beside">
       <Surface picture={:slide} label="The slide of smoked glass that the lamp shines through."/>
       <div class="actions">
-        <button class="ghost small" on.click={studio.change_slide(Slide.smoked())}>
+        <button class="ghost small" on.click={studio.change_slide(:visitor, Slide.smoked())}>
           <Icon name={icons.square}/>"Blank"
         </button>
-        <button class="ghost small" on.click={studio.change_slide(studio.drawing.slide.inverted())}>
+        <button
+          class="ghost small"
+          on.click={studio.change_slide(:visitor, studio.drawing.slide.inverted())}
+        >
           <Icon name={icons.contrast}/>"Invert"
         </button>
         <uploads.FileButton
@@ -60,7 +63,7 @@ pub view SlidePanel() {
     </div>
     <div class="plates" role="group" aria-label="Ready-made slides">
       for plate in Plate.all {
-        <button class="small" on.click={studio.change_slide(plate.sketch().to_slide())}>
+        <button class="small" on.click={studio.change_slide(:visitor, plate.sketch().to_slide())}>
           {plate.label}
         </button>
       }

@@ -3,10 +3,14 @@ import shading { Vec2 }
 import ./cell { Cell }
 import ./darkroom { Darkroom, Order }
 import ./drawing { Drawing }
+import ./kept_slide
 import ./lamp { Lamp }
 import ./plates { Plate }
 import ./slide { Slide }
 import ./snapshot { Census, Snapshot }
+
+// Only the visitor's work is kept between visits.
+pub type Maker = visitor | artist
 
 pub var setting = Lamp {}
 pub var drawing = Drawing(Plate.fern.sketch().to_slide())
@@ -23,6 +27,10 @@ var projected_version = 0
 
 // Whether more cells are on their way to the paper.
 pub live is_settling = @census.sinking > 0 or @orders.any(next => next is :settle)
+
+task bring_back_slide {
+  if await kept_slide.fetch() is some(kept) { @drawing.start_over(kept) }
+}
 
 pub fn advance(edit room: Darkroom, ticks: Int, grains_drawn: Size) -> Snapshot {
   if @projected_version != @drawing.version {
@@ -46,12 +54,30 @@ pub fn set_lamp(next: Lamp) { @setting = next }
 
 pub fn begin_drawing() { @drawing.begin_step() }
 
-pub fn stroke(from: Vec2, to: Vec2, radius: F32, clarity: F32) {
+pub fn stroke(maker: Maker, from: Vec2, to: Vec2, radius: F32, clarity: F32) {
   @drawing.stroke(from, to, radius, clarity)
+  note_change(maker)
 }
 
-pub fn change_slide(take next: Slide) { @drawing.replace(next) }
+pub fn change_slide(maker: Maker, take next: Slide) {
+  @drawing.replace(next)
+  note_change(maker)
+}
 
-pub fn undo_drawing() { @drawing.undo() }
+pub fn undo_drawing() {
+  if not @drawing.can_undo() { return }
 
-pub fn redo_drawing() { @drawing.redo() }
+  @drawing.undo()
+  note_change(:visitor)
+}
+
+pub fn redo_drawing() {
+  if not @drawing.can_redo() { return }
+
+  @drawing.redo()
+  note_change(:visitor)
+}
+
+fn note_change(maker: Maker) {
+  if maker == :visitor { kept_slide.keep(@drawing.slide) }
+}

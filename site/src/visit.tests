@@ -19,6 +19,11 @@ pub fn open_page() -> BrowserTab {
   tab
 }
 
+pub fn reload(tab: BrowserTab) {
+  tab.reload()
+  wait(200ms)
+}
+
 pub fn redraw(tab: BrowserTab) {
   tab.set_gpu_drawing(true)
   wait(100ms)
@@ -119,3 +124,28 @@ pub fn choose_photo(tab: BrowserTab, bytes: [u8]) {
   tab.type(css("input[type=file]"), "photo.png")
   wait(500ms)
 }
+
+// Takes the hand from the middle of the dish to (120, 96), and drags it down to (120, 120).
+pub fn drag_by_keys(tab: BrowserTab) {
+  tab.focus(css(".dish"))
+  for _ in 0..3 { tab.press("shift+right") }
+  tab.key_down("space")
+  for _ in 0..12 { tab.press("down") }
+  tab.key_up("space")
+}
+
+pub fn draw_an_l(tab: BrowserTab) {
+  tab.click("Blank")
+  drag_across(tab, "#dish", vec2(70, 50), vec2(70, 140))
+  drag_across(tab, "#dish", vec2(70, 140), vec2(130, 140))
+}
+
+// Enough of the slide's picture to tell one slide from another.
+pub fn look_of_slide(tab: BrowserTab) -> List<Rgb> {
+  redraw(tab)
+  [vec2(70, 80), vec2(122, 80), vec2(100, 140), vec2(120, 108), ferns_stalk, open_water].map(
+    place => color_at(tab, "#slide", pixel_of(tab, "#slide", place))
+  )
+}
+
+pub fn warnings(tab: BrowserTab) -> List<Text> { tab.texts(css(".toast")) }

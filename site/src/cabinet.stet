@@ -1,0 +1,24 @@
+// Where the visitor's work is kept between visits: one sealed file for each thing, in the browser.
+import widgets/toasts
+import ./seal
+
+pub const folder = "cabinet/"
+
+// Returns true once it's on disk, and false if the browser couldn't keep it.
+pub fn put(key: Str, contents: [u8]) -> Bool {
+  file = Files.from_bytes("kept", "application/octet-stream", seal.sealed(contents))
+  await Storage.set_file(key, file)
+}
+
+// It's none if the file is damaged.
+pub fn contents_of(file: File) -> List<u8>? {
+  kept = try await Files.read_bytes(file)
+  (try seal.unsealed(kept)).list()
+}
+
+pub fn holds_anything() -> Bool {
+  await Storage.files(folder) is some(found) and not found.is_empty()
+}
+
+// News of lost work stays until it's dismissed.
+pub fn warn(words: Str) { toasts.show(words, kind: :error, duration: 0s) }

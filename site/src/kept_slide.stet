@@ -1,0 +1,61 @@
+// Keeps the slide as the visitor last changed it, for their next visit.
+import bytes
+import ./cabinet
+import ./slide { Slide }
+
+const key = cabinet.folder + "slide"
+
+var is_fetched = false
+
+// A stroke changes the slide faster than it can be written, so only the latest one waits.
+var waiting: Slide? = none
+var has_failed = false
+
+pub live is_at_risk = write.running or @has_failed
+
+// It's none if there's no slide to bring back. Nothing is written until this has returned.
+pub fn fetch() -> Slide? {
+  found = match await Storage.get_file(key) {
+    :found(file) => await read_slide(file)
+    :missing => none
+    :failed(_) => {
+      cabinet.warn("This browser couldn't look for a slide from your last visit.")
+      none
+    }
+  }
+
+  // A touch in the moment before the kept slide came back mustn't replace it.
+  if found is not none { @waiting = none }
+  @is_fetched = true
+  found
+}
+
+fn read_slide(file: File) -> Slide? {
+  if await cabinet.contents_of(file) is some(contents)
+      and bytes.try_decode<Slide>(contents) is some(found) {
+    return found
+  }
+
+  cabinet.warn("Your kept slide is damaged, so it couldn't be brought back.")
+  none
+}
+
+pub fn keep(latest: Slide) {
+  @waiting = latest
+  write()
+}
+
+// A slide that failed isn't tried again, since another tab may have kept a later one.
+action write() {
+  skip if running
+
+  await until @is_fetched
+  while @waiting.take() is some(latest) {
+    is_kept = await cabinet.put(key, bytes.encode(latest))
+    if not is_kept and not @has_failed {
+      cabinet.warn("Your slide couldn't be kept, so it will be lost when you leave.")
+    }
+
+    @has_failed = not is_kept
+  }
+}
