@@ -1,5 +1,6 @@
 // The page: the dish in the middle, with the rest of the bench on either side.
 import site
+import widgets/dialog
 import widgets/shortcuts
 import widgets/toasts
 import ./artist
@@ -48,6 +49,7 @@ view Page() {
     <Easel/>
     <div class="shelf left"><SlidePanel/><LampPanel/><DryingLine/></div>
     <div class="shelf right"><PrintPanel/><MicroscopePanel/></div>
+    <dialog.ConfirmDialog/>
     <toasts.ToastList/>
   </main>
 }

@@ -1,6 +1,6 @@
 // Helpers for the tests that open the page.
 import shading { Rgb, Vec2, black, rgb, vec2 }
-import test_tabs { BrowserTab, css, open_blank_tab, wait }
+import test_tabs { BrowserTab, becomes_true, css, open_blank_tab, wait }
 import ./dish_picture
 
 pub const ferns_stalk = vec2(87.5, 174)
@@ -149,3 +149,26 @@ pub fn look_of_slide(tab: BrowserTab) -> List<Rgb> {
 }
 
 pub fn warnings(tab: BrowserTab) -> List<Text> { tab.texts(css(".toast")) }
+
+// Settles some cells, and hangs up their print. Returns how many they were.
+pub fn hang_a_print(tab: BrowserTab) -> Int {
+  wait(1s)
+  tab.click("Settle")
+  wait(6s)
+  (settled, before) = (figures(tab)[1], tab.count(css(".line img")))
+  tab.click("Hang up")
+  expect becomes_true(5s, () => tab.count(css(".line img")) == before + 1)
+  settled
+}
+
+// What the viewer says of each print on the line, in order.
+pub fn captions(tab: BrowserTab) -> List<Text> {
+  List.filled_by(tab.count(css(".line img")), k => {
+    tab.click(css(".line button:nth-child({k + 1})"))
+    [said] = tab.texts(css(".viewer p")) else panic("a print has one caption")
+    tab.click("Close")
+    said
+  })
+}
+
+pub fn caption(number: Int, cells: Int) -> Text { "No. {number}: {cells.with_commas()} cells on paper" }
