@@ -7,6 +7,7 @@ import ./artist
 import ./drying_line { DryingLine }
 import ./easel { Easel }
 import ./lamp_panel { LampPanel }
+import ./leaving
 import ./microscope_panel { MicroscopePanel }
 import ./print_panel { PrintPanel }
 import ./print_picture { GpuWait, ShaderWait }

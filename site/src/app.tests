@@ -514,6 +514,17 @@ test "the browser asks before a reload loses a print that the visitor has yet to
   expect tab.browser_messages() == ["Leave site?"]
 }
 
+test "a Settle that sinks no cell leaves nothing to ask about" {
+  set_time_limit(5m)
+  tab = open_page()
+  tab.click("Blank")
+  wait(10s)
+  tab.click("Settle")
+  wait(200ms)
+  tab.reload()
+  expect tab.browser_messages().is_empty()
+}
+
 test "a visitor who has only looked round isn't asked before leaving" {
   set_time_limit(5m)
   tab = open_page()

@@ -10,6 +10,9 @@ pub fn put(key: Str, contents: [u8]) -> Bool {
   await Storage.set_file(key, file)
 }
 
+// Returns false if the browser refused.
+pub fn remove(key: Str) -> Bool { await Storage.set_file(key, none) }
+
 // It's none if the file is damaged.
 pub fn contents_of(file: File) -> List<u8>? {
   kept = try await Files.read_bytes(file)

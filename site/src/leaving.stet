@@ -1,13 +1,11 @@
 // The browser asks before the visitor leaves, if something of theirs would be lost.
 import router
+import ./drying_line
 import ./kept_slide
-
-var has_work = false
-
-pub fn note_work() { @has_work = true }
+import ./studio
 
 task ask_first {
-  run while @has_work or kept_slide.is_at_risk
+  run while studio.printer == :visitor or drying_line.is_at_risk or kept_slide.is_at_risk
 
-  await router.ask_before_leaving("Leave, and lose your slide and any prints that aren't saved?")
+  await router.ask_before_leaving("Leave, and lose the work that isn't kept?")
 }

@@ -1,6 +1,9 @@
 // The rules of the drying line.
 
-pub data Print { key number: Int, file: File, cells: Int }
+// A print of the visitor's is either kept, or has failed to be. The artist's are never kept.
+pub type Keeping = kept(key: Text) | failed | artists_own
+
+pub data Print { key number: Int, file: File, cells: Size, keeping: Keeping }
 
 pub type Line { pub readonly prints: List<Print> = [] }
   // The highest number comes first, and no two prints share one.

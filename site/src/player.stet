@@ -95,7 +95,7 @@ fn play_until_gpu_is_lost(edit room: Darkroom) {
 
 // Returns whether the print was hung, which blank paper isn't. It's none if the GPU is lost first,
 // since a read from that would never end.
-fn hang(grains: Texture, cells: Int) -> Bool? {
+fn hang(grains: Texture, cells: Size) -> Bool? {
   if cells == 0 { return false }
   await race(
     () => some(await drying_line.hang(grains, cells)),
@@ -111,6 +111,7 @@ fn replace_dish(edit room: Darkroom, census: Census, cells_on_line: Int) {
   require census.settled + census.sinking == cells_on_line
 
   room = fresh_dish()
+  studio.set_printer(:artist)
 }
 
 fn fresh_dish() -> Darkroom {

@@ -1,7 +1,6 @@
 import browser
 import icons { Icon }
 import ./artist
-import ./leaving
 import ./player
 import ./snapshot { Census }
 import ./studio
@@ -37,12 +36,12 @@ pub view PrintPanel() {
 }
 
 fn settle() {
-  leaving.note_work()
+  studio.set_printer(:visitor)
   studio.order(:settle)
 }
 
 fn hang_up() {
-  leaving.note_work()
+  studio.set_printer(:visitor)
   player.hang_up_print()
 }
 

@@ -30,7 +30,7 @@ pub fn draw(canvas: HTMLCanvasElement, grains: Texture) {
   Frame.new(canvas).render_to_screen(black, (edit pass) => paint(edit pass, grains))
 }
 
-pub fn to_png(grains: Texture) -> Blob {
+pub fn to_png(grains: Texture) -> List<u8> {
   sheet = graphics.create_texture_by_drawing(
     saved_pixels,
     saved_pixels,
@@ -44,7 +44,8 @@ pub fn to_png(grains: Texture) -> Blob {
   canvas = OffscreenCanvas(saved_pixels, saved_pixels)
   pen = canvas.get_context("2d") else panic("a new canvas has a 2D context")
   pen.put_image_data(ImageData(Uint8ClampedArray(bytes), saved_pixels), 0, 0)
-  await canvas.convert_to_blob(type: "image/png")
+  picture = await canvas.convert_to_blob(type: "image/png")
+  (await picture.array_buffer()).list()
 }
 
 fn paint(edit pass: RenderPass, grains: Texture) {

@@ -18,6 +18,9 @@ pub var drawing = Drawing(Plate.fern.sketch().to_slide())
 pub var ticks_so_far = 0
 pub var census = Census {}
 
+// Whose the print in the dish is. It's the visitor's once they press Settle or Hang up for it.
+pub var printer = Maker.artist
+
 // The cell that the microscope is following.
 pub var subject: Cell? = none
 
@@ -44,11 +47,14 @@ pub fn advance(edit room: Darkroom, ticks: Int, grains_drawn: Size) -> Snapshot 
   @ticks_so_far += ticks
   latest = room.snapshot(grains_drawn)
   @census = latest.census
+  if @census.settled == 0 and not @is_settling { set_printer(:artist) }  // Blank paper is no print.
   @subject = latest.closeup?.subject
   latest
 }
 
 pub fn order(next: Order) { @orders.push(next) }
+
+pub fn set_printer(maker: Maker) { @printer = maker }
 
 pub fn set_lamp(next: Lamp) { @setting = next }
 

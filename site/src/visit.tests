@@ -150,14 +150,18 @@ pub fn look_of_slide(tab: BrowserTab) -> List<Rgb> {
 
 pub fn warnings(tab: BrowserTab) -> List<Text> { tab.texts(css(".toast")) }
 
-// Settles some cells, and hangs up their print. Returns how many they were.
-pub fn hang_a_print(tab: BrowserTab) -> Int {
+// Settles some cells, and hangs up their print. Returns how many they were. Unless it `is_drawn`,
+// which is slower, its picture is black.
+pub fn hang_a_print(tab: BrowserTab, is_drawn: Bool = false) -> Int {
   wait(1s)
   tab.click("Settle")
   wait(6s)
   (settled, before) = (figures(tab)[1], tab.count(css(".line img")))
+  if is_drawn { redraw_on_new_gpu(tab) }
+  tab.set_gpu_drawing(is_drawn)
   tab.click("Hang up")
   expect becomes_true(5s, () => tab.count(css(".line img")) == before + 1)
+  tab.set_gpu_drawing(false)
   settled
 }
 
@@ -171,4 +175,6 @@ pub fn captions(tab: BrowserTab) -> List<Text> {
   })
 }
 
-pub fn caption(number: Int, cells: Int) -> Text { "No. {number}: {cells.with_commas()} cells on paper" }
+pub fn caption(number: Int, cells: Int) -> Text {
+  "No. {number}: {cells.with_commas()} cells on paper"
+}
