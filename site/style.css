@@ -80,6 +80,9 @@ figcaption { margin: 0; font-size: 1em; color: var(--muted-foreground); }
 dialog.viewer { width: min(92vw, 100dvh - 8rem); max-width: none; }
 .viewer .row { margin-top: 1rem; }
 
+/* A warning that a print couldn't be kept mustn't cover its Save button. */
+.darkroom:has(.viewer) .toasts { --toasts-inset: 1rem 1rem auto auto; }
+
 .easel { grid-area: easel; position: sticky; top: 1rem; align-self: start; display: grid; grid-template-columns: minmax(0, 1fr); gap: 0.6rem; justify-items: center; }
 .dish { position: relative; width: min(100%, max(100dvh - 7.5rem, 18rem)); }
 .dish .alert { position: absolute; inset: 45% 15% auto; }
@@ -112,5 +115,6 @@ dialog.viewer { width: min(92vw, 100dvh - 8rem); max-width: none; }
   .dish { position: sticky; top: 0; z-index: 1; width: auto; margin-inline: -1rem; background: var(--bench); }
   .dish .surface { width: min(100%, 46dvh); margin-inline: auto; }
   .caption { min-height: 4.5rem; align-content: center; }
+  .viewer p { flex-basis: 100%; }
   .tools button { padding-inline: 0.4rem; }
 }

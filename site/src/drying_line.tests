@@ -127,6 +127,8 @@ test "a print that can't be kept is spoken of, can be saved, and is asked about"
   cells = hang_a_print(tab, is_drawn: true)
   expect tab.has_text(css(".toast"), "Print No. 1 couldn't be kept.")
   expect captions(tab) == [caption(1, cells)] and saved_bytes(tab, 1).size > 100_000
+  tab.click("Print 1")
+  expect not tab.bounding_box(css(".toast")).overlaps(tab.bounding_box("Save"))
   reload(tab)
   expect tab.browser_messages() == ["Leave site?"]
 

@@ -53,7 +53,7 @@ action write() {
   while @waiting.take() is some(latest) {
     is_kept = await cabinet.put(key, bytes.encode(latest))
     if not is_kept and not @has_failed {
-      cabinet.warn("Your slide couldn't be kept, so it will be lost when you leave.")
+      cabinet.warn("Your slide couldn't be kept. The page will try again when you change it.")
     }
 
     @has_failed = not is_kept
