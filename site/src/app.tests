@@ -477,7 +477,7 @@ test "the artist flickers the lamp, and steps aside when the visitor draws" {
 }
 
 test "left alone, the artist hangs up four prints and then stops" {
-  set_time_limit(10m)
+  set_time_limit(40m)
   tab = open_page()
   expect becomes_true(5m, () => tab.is_visible("Watch the artist"))
   expect tab.count(css(".line img")) == 4

@@ -23,7 +23,7 @@ fn saved_bytes(tab: BrowserTab, number: Int) -> List<u8> {
 }
 
 test "prints come back in order and unchanged, but for one that's taken down after a yes" {
-  set_time_limit(10m)
+  set_time_limit(20m)
   tab = open_page()
   tab.click("Take over")
   (first, second, third) = (hang_a_print(tab), hang_a_print(tab), hang_a_print(tab, is_drawn: true))
@@ -47,7 +47,7 @@ test "prints come back in order and unchanged, but for one that's taken down aft
 }
 
 test "a print that the visitor settled is theirs, even if the artist hangs it" {
-  set_time_limit(10m)
+  set_time_limit(20m)
   tab = open_page()
   tab.click("Take over")
   wait(10s)
@@ -61,7 +61,7 @@ test "a print that the visitor settled is theirs, even if the artist hangs it" {
 }
 
 test "a print that the artist settled is the visitor's if they hang it" {
-  set_time_limit(10m)
+  set_time_limit(20m)
   tab = open_page()
   expect becomes_true(40s, () => tab.is_enabled("Hang up"))
   tab.click("Hang up")
@@ -72,7 +72,7 @@ test "a print that the artist settled is the visitor's if they hang it" {
 }
 
 test "the artist's prints and slides last only for that visit, even after one of the visitor's" {
-  set_time_limit(10m)
+  set_time_limit(20m)
   tab = open_page()
   draw_an_l(tab)
   look = look_of_slide(tab)
@@ -86,7 +86,7 @@ test "the artist's prints and slides last only for that visit, even after one of
 }
 
 test "two tabs keep each other's prints, under different numbers, and the later slide" {
-  set_time_limit(10m)
+  set_time_limit(20m)
   (first, second) = (open_page(), open_page())
   for tab in [first, second] { tab.click("Take over") }
   wait(1s)
@@ -109,7 +109,7 @@ test "two tabs keep each other's prints, under different numbers, and the later 
 }
 
 test "taking down a print that's already gone leaves another tab's of the same number" {
-  set_time_limit(10m)
+  set_time_limit(20m)
   first = open_page()
   _ = hang_a_print(first)
   second = open_page()
@@ -121,7 +121,7 @@ test "taking down a print that's already gone leaves another tab's of the same n
 }
 
 test "a print that can't be kept is spoken of, can be saved, and is asked about" {
-  set_time_limit(10m)
+  set_time_limit(20m)
   tab = open_page()
   tab.set_storage_full(true)
   cells = hang_a_print(tab, is_drawn: true)

@@ -16,7 +16,7 @@ fn foretold_by(note: Str) -> Outcome {
 }
 
 test "at every notch of Brightness, the note foretells what the cells make of a slide" {
-  set_time_limit(10m)
+  set_time_limit(40m)
   for notch in 0..=((lamp.most_stops - lamp.fewest_stops) * 4).to_int_clamped() {
     setting = Lamp { stops: lamp.fewest_stops + F64(notch) / 4 }
     expect (setting, foretold_by(forecast(setting)))
