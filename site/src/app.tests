@@ -480,7 +480,7 @@ test "left alone, the artist hangs up four prints and then stops" {
   set_time_limit(40m)
   tab = open_page()
   expect becomes_true(5m, () => tab.is_visible("Watch the artist"))
-  expect tab.count(css(".line img")) == 4
+  expect tab.count(css(".line img")) == 4 and tab.count(css("#keeping")) == 0
   expect figures(tab) == [60_000, 0, 60_000]
 }
 

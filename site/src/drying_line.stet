@@ -113,6 +113,11 @@ pub view DryingLine() {
         }
       </div>
     }
+    if @hung.prints.any(print => print.keeping is not :artists_own) {
+      <p id="keeping" class="muted">
+        "Prints are kept only in this browser. Open one and press Save for a lasting copy."
+      </p>
+    }
     if @open is some(print) {
       <Viewer print={print} on.take_down={ask_to_take_down(print)} on.close={@open = none}/>
     }

@@ -36,6 +36,18 @@ test "if one print is damaged, the page says so, and shows the slide and the oth
   expect warnings(tab).is_empty() and captions(tab) == [caption(1, 100)]
 }
 
+test "while a print of the visitor's is on the line, it says that only Save makes a lasting copy" {
+  set_time_limit(5m)
+  tab = open_page()
+  expect tab.count(css("#keeping")) == 0
+  keep_print(tab, 1)
+  reload(tab)
+  expect tab.texts(css("#drying-line #keeping"))
+    == ["Prints are kept only in this browser. Open one and press Save for a lasting copy."]
+  for button in ["Print 1", "Take down", "Take it down"] { tab.click(button) }
+  expect tab.count(css("#keeping")) == 0
+}
+
 test "a kept print with no number, or with another's, counts as damaged" {
   set_time_limit(5m)
   tab = open_page()
