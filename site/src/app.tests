@@ -377,6 +377,18 @@ test "a ready-made slide replaces the fern" {
   for wing in [vec2(70, 80), vec2(122, 80)] { expect is_lamplit(color_near(tab, "#slide", wing)) }
 }
 
+test "the pear is a sixth ready-made slide, and all six fit on the shelf" {
+  set_time_limit(5m)
+  tab = open_page()
+  tab.click("Pear")
+  expect tab.texts(css(".plates button")) == ["Fern", "Moth", "Medusa", "Shell", "Eye", "Pear"]
+  expect not tab.overflows_horizontally(css(".shelf.left"))
+  redraw(tab)
+  across_belly = [75, 110, 125].map(x => color_near(tab, "#slide", vec2(F32(x), 125)).r)
+  expect color_near(tab, "#slide", open_water).r > across_belly[0] + 30
+  expect across_belly[0] > across_belly[1] + 30 and across_belly[1] > across_belly[2] + 15
+}
+
 // Feeds all 48,000 cells, and lets every one of them settle.
 fn sink_every_cell(tab: BrowserTab) {
   tab.click("Blank")

@@ -1,4 +1,4 @@
-// The slides that come with the darkroom.
+// The ready-made slides that are drawn in strokes, as the artist draws them.
 import ./plates/ammonite
 import ./plates/eye
 import ./plates/fern

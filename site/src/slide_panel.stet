@@ -5,6 +5,7 @@ import ./artist
 import ./easel { Surface }
 import ./photo
 import ./plates { Plate }
+import ./plates/pear
 import ./slide { Slide }
 import ./studio
 
@@ -67,6 +68,7 @@ pub view SlidePanel() {
           {plate.label}
         </button>
       }
+      <button class="small" on.click={studio.change_slide(:visitor, pear.painted())}>"Pear"</button>
     </div>
   </section>
 }
