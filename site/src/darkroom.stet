@@ -3,11 +3,13 @@
 import shading { Vec2 }
 import ./closeup { Microscope }
 import ./dish { Dish }
+import ./exposure { Exposure }
 import ./lamp { Lamp }
 import ./slide { Slide }
 import ./snapshot { Census, Snapshot }
 import ./speck { Speck, pack_place }
 import ./spots
+import ./tones { Polarity }
 import ./water { Current }
 
 pub const first_pouring = 48_000
@@ -15,13 +17,22 @@ const cells_per_drop = 300
 pub const drop_radius: F32 = 5
 
 // What the artist can do to the dish.
-pub type Order = pour(at: Vec2) | stir(from: Vec2, to: Vec2) | follow(near: Vec2) | settle
+pub type Order =
+  | pour(at: Vec2)
+  | stir(from: Vec2, to: Vec2)
+  | follow(near: Vec2)
+  | settle
+  | print_in_tones(slide: Slide, polarity: Polarity)
+  | stop_printing
 
+// `image` is always the visitor's slide. While a print in tones is being made, the dish is lit by
+// `printing` instead.
 pub unique type Darkroom {
   dish: Dish,
   current: Current = Current.new(),
   microscope: Microscope = Microscope.aimed_at(spots.center),
   image: List<F32>,
+  printing: Exposure? = none,
   beat: F32 = 0,
   power: F32 = 1,
 }
@@ -56,7 +67,7 @@ export fn Darkroom.obey(edit self, order: Order) {
   // Only the rod stirs the water.
   claim match order {
     :stir(from, to) => identical(@current, water.after_stirring(old @current, from, to))
-    :pour(_) | :follow(_) | :settle => identical(@current, old @current)
+    else => identical(@current, old @current)
   }
 
   match order {
@@ -64,7 +75,16 @@ export fn Darkroom.obey(edit self, order: Order) {
     :stir(from, to) => @current.stir(from, to)
     :follow(near) => @microscope = Microscope.aimed_at(near)
     :settle => @dish.let_some_settle()
+    :print_in_tones(slide, polarity) => @printing = Exposure(slide, polarity)
+    :stop_printing => @printing = none
   }
+}
+
+// This comes before each tick. It returns whether a print in tones wants the order to Settle, which
+// is its only way to sink a cell.
+export fn Darkroom.tend_print(edit self) -> Bool {
+  if @printing is some(print) and print.is_finished(@dish) { @printing = none }
+  if edit @printing is some(print) { print.advance(@dish) } else { false }
 }
 
 export fn Darkroom.tick(edit self, setting: Lamp) {
@@ -72,8 +92,9 @@ export fn Darkroom.tick(edit self, setting: Lamp) {
   // else happens to them, so the dish's claims are about the tick that the page runs.
   spec was_calm = (old @current).is_calm()
   spec drifted = if was_calm { some(old @dish) } else { dish.after_drift(old @dish, old @current) }
+  spec image = if old @printing is some(print) { print.image } else { old @image }
   claim drifted is some(carried)
-    and dish.after_step(carried, lamp.light_through(old @image, @power)) is some(stepped)
+    and dish.after_step(carried, lamp.light_through(image, @power)) is some(stepped)
     and identical(@dish, stepped)
 
   // Nor does the light stir the water.
@@ -84,9 +105,11 @@ export fn Darkroom.tick(edit self, setting: Lamp) {
     @current.fade()
   }
 
-  @beat = setting.beat_after(@beat)
-  @power = setting.power(@beat)
-  @dish.step(lamp.light_through(@image, @power))
+  shining = if @printing is none { setting } else { exposure.setting }
+  @beat = shining.beat_after(@beat)
+  @power = shining.power(@beat)
+  thrown = if @printing is some(print) { print.image[..] } else { @image[..] }
+  @dish.step(lamp.light_through(thrown, @power))
 }
 
 // The caller has already drawn `grains_drawn` of the settled cells.

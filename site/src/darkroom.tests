@@ -1,5 +1,6 @@
 import shading { Vec2, vec2 }
 import ./cell { Cell }
+import ./tones { bands }
 
 // Clear upright bars, which cover a quarter of the slide.
 fn is_on_bar(place: Vec2) -> Bool { place.x.to_int_clamped() % 32 < 8 }
@@ -9,7 +10,13 @@ fn bars() -> Slide {
 }
 
 fn Darkroom.expose(edit self, setting: Lamp, seconds: Int) {
-  for _ in 0..seconds * lamp.ticks_per_second { @tick(setting) }
+  for _ in 0..seconds * lamp.ticks_per_second { @run_one_tick(setting) }
+}
+
+// This is what the page does for each tick.
+fn Darkroom.run_one_tick(edit self, setting: Lamp) {
+  if @tend_print() { @obey(:settle) }
+  @tick(setting)
 }
 
 fn Darkroom.percent_on_bars(self) -> Int {
@@ -89,4 +96,84 @@ test "stirring smears the picture, and it swims back" {
   expect room.percent_on_bars() < 60
   room.expose(Lamp {}, 9)
   expect room.percent_on_bars() > 90
+}
+
+// Leaves a print in tones to finish, which it has to do in time and with every cell accounted for.
+// Returns the places of its grains.
+fn Darkroom.print(
+  edit self,
+  slide: Slide,
+  polarity: Polarity,
+  dials: Lamp = Lamp {},
+) -> List<Vec2> {
+  (poured, grains_before) = (@dish.poured, @dish.settled.size)
+  @obey(:print_in_tones(slide, polarity))
+  for _ in 0..90 * lamp.ticks_per_second {
+    @run_one_tick(dials)
+    expect @dish.swimmers.size + @dish.settled.size == poured
+    if @printing is none { break }
+  }
+
+  expect @printing is none and not @dish.swimmers.any(swimmer => swimmer.is_sinking)
+  @dish.settled[grains_before..].map(grain => grain.at)
+}
+
+// A patch lies in the middle of each of the five bands.
+fn patches(grains: [Vec2]) -> List<Int> {
+  List.filled_by(5, band => {
+    middle = vec2((F32(band) + 0.5) * spots.across / 5, 96)
+    grains.count(at => (at.x - middle.x).abs() < 8 and (at.y - middle.y).abs() < 24)
+  })
+}
+
+// The deepest patch comes first.
+fn expect_five_tones(counts: [Int]) {
+  for k in 1..5 { expect 5 * counts[k - 1] >= 6 * counts[k] }
+  expect 20 * counts[4] < counts[0] < 20 * counts[3]
+}
+
+test "a positive of the bands gets paler from left to right, with sharp edges" {
+  set_time_limit(10m)
+  var room = open(1, bands())
+  grains = room.print(bands(), :positive)
+  expect_five_tones(patches(grains))
+  expect patches(grains)[0] > 1500
+
+  // The white band begins at 154. The two columns before it are as deep as the rest of theirs.
+  expect grains.count(at => at.x > 156) < 10
+  expect grains.count(at => 152 <= at.x < 154 and (at.y - 96).abs() < 48) > patches(grains)[3] / 6
+}
+
+test "a positive is as good after the cells have crowded into the light, under any dials" {
+  set_time_limit(10m)
+  var room = open(2, bands())
+  room.expose(Lamp {}, 60)
+  dials = Lamp { stops: 2, hertz: 2.5 }
+  expect_five_tones(patches(room.print(bands(), :positive, dials: dials)))
+
+  // Then that lamp shines through the bands again. No cell shades the corners.
+  var powers = List<F32>()
+  for _ in 0..12 {
+    room.run_one_tick(dials)
+    powers.push(room.power)
+    corners = [0, spots.across - 1].map(spot => F32(room.dish.floor[spot]) / room.power)
+    expect (corners[0] - 225).abs() < 3 and (corners[1] - 4500).abs() < 3
+  }
+
+  expect powers.any(power => power > 7) and powers.any(power => power < 1)
+}
+
+test "a negative of the bands gets paler from right to left" {
+  set_time_limit(10m)
+  var room = open(3, bands())
+  expect_five_tones(patches(room.print(bands(), :negative)).reversed())
+}
+
+test "a negative puts its grains on clear bars, and a positive keeps them off" {
+  set_time_limit(10m)
+  polarity = each(Polarity.all)
+  var room = open(4, bars())
+  grains = room.print(bars(), polarity)
+  on_bars = 100 * grains.count(is_on_bar) / grains.size
+  expect grains.size > 15_000 and if polarity == :negative { on_bars >= 95 } else { on_bars < 3 }
 }

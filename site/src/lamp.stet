@@ -44,21 +44,8 @@ pub fn Lamp.power(self, beat: F32) -> F32 { @brightness() * (1 + 0.9 * (beat * t
 // The part of the lamp's light that reaches each spot.
 pub fn project(slide: Slide) -> List<F32> {
   sharp = slide.clarity.map(level => mix(soot_leak, 1, F32(level) / 255))
-  halo = blur_and_flip(blur_and_flip(blur_and_flip(blur_and_flip(sharp))))
+  halo = spots.blurred(spots.blurred(sharp, halo_radius), halo_radius)
   List.filled_by(spots.count, spot => mix(sharp[spot], halo[spot], halo_share))
-}
-
-// Blurs along the rows and swaps them with the columns, so two calls blur both ways.
-fn blur_and_flip(image: [F32]) -> List<F32> {
-  List.filled_by(spots.count, spot => {
-    (row, column) = (spot % spots.across, spot / spots.across)
-    var sum: F32 = 0
-    for offset in -halo_radius..=halo_radius {
-      sum += image[row * spots.across + (column + offset).clamp(0, spots.across - 1)]
-    }
-
-    sum / (2 * halo_radius + 1)
-  })
 }
 
 // A Light can hold the peak of the fiercest lamp's beat, so nothing is cut off.
