@@ -177,3 +177,78 @@ test "a negative puts its grains on clear bars, and a positive keeps them off" {
   on_bars = 100 * grains.count(is_on_bar) / grains.size
   expect grains.size > 15_000 and if polarity == :negative { on_bars >= 95 } else { on_bars < 3 }
 }
+
+test "a print's greys are in order even if the cells were feeding in a huddle, far from the shadows" {
+  set_time_limit(10m)
+  (cells, polarity, x) = each((24_000, Polarity.positive, 180), (80_000, Polarity.negative, 12))
+  huddle = vec2(F32(x), 96)
+  var lure = Slide.smoked(), crowd = Dish.new(5)
+  lure.stroke(huddle, huddle, 20)
+  crowd.pour(cells, huddle, 10)
+  var room = Darkroom { dish: crowd, image: lamp.project(lure) }
+  room.expose(Lamp { stops: 1 }, 2)
+  expect room.dish.swimmers.count(swimmer => (swimmer.at - huddle).length() < 30) > cells * 3 / 4
+  counts = patches(room.print(bands(), polarity))
+  expect_five_tones(if polarity == :positive { counts } else { counts.reversed() })
+}
+
+test "a print goes over the grains that are there, and makes do if most cells were sinking" {
+  set_time_limit(10m)
+  var room = open(6, Slide.smoked().inverted())
+  room.expose(Lamp {}, 5)
+  for _ in 0..4 { room.obey(:settle) }
+  sinking = room.dish.swimmers.count(swimmer => swimmer.is_sinking)
+  expect sinking > 30_000
+  grains = room.print(bands(), :negative)
+  expect_five_tones(patches(grains[sinking..]).reversed())
+}
+
+test "a print finishes even if every cell was sinking at the press" {
+  set_time_limit(10m)
+  var room = open(7, Slide.smoked().inverted())
+  room.expose(Lamp {}, 2)
+  for _ in 0..40 { room.obey(:settle) }
+  expect room.print(bands(), :positive).size == 48_000
+}
+
+fn is_in_order(counts: [Int]) -> Bool { [1, 2, 3, 4].all(k => counts[k - 1] > counts[k]) }
+
+test "the greys of an inverted photograph still print in order" {
+  set_time_limit(10m)
+  polarity = each(Polarity.all)
+  var room = open(8, bands().inverted())
+  counts = patches(room.print(bands().inverted(), polarity))
+  expect is_in_order(if polarity == :negative { counts } else { counts.reversed() })
+}
+
+test "a print's light is steady for a third of a second at a time, even if the dial says flicker" {
+  set_time_limit(10m)
+  var room = open(9, bands()), changes = List<Int>(), before = List<Int>()
+  room.obey(:print_in_tones(bands(), :positive))
+  for tick in 0..30 * lamp.ticks_per_second {
+    room.run_one_tick(Lamp { hertz: 3 })
+    var fallen = room.dish.floor.map(beam => Int(beam))
+    for swimmer in room.dish.swimmers { fallen[swimmer.spot()] += swimmer.absorbed }
+    if fallen != before { changes.push(tick) }
+    before = fallen
+  }
+
+  expect changes.size > 20
+  for k in 1..changes.size { expect changes[k] - changes[k - 1] >= 10 }
+}
+
+test "once a print is stopped, only the cells that are sinking land, and another begins afresh" {
+  set_time_limit(10m)
+  var room = open(10, bands())
+  room.obey(:print_in_tones(bands(), :positive))
+  room.expose(Lamp {}, 25)
+  room.obey(:stop_printing)
+  census = Census.of(room.dish)
+  room.expose(Lamp {}, 10)
+  expect census.sinking > 0 and room.dish.settled.size == census.settled + census.sinking
+
+  // The cells have been feeding under the slide, but a print begins by letting them go hungry.
+  room.obey(:print_in_tones(bands(), :positive))
+  room.expose(Lamp {}, 15)
+  expect Census.of(room.dish).hungry == 48_000 - census.settled - census.sinking
+}
