@@ -51,6 +51,12 @@ canvas { display: block; width: 100%; }
 .dial input { grid-column: span 2; width: 100%; }
 .rhythm { display: block; width: 100%; border-radius: 4px; background: #14140f; fill: var(--lamp); fill-opacity: 0.75; }
 
+.tones { display: grid; grid-template-columns: 1fr auto; gap: 0.4rem; align-items: center; }
+.tones button { padding-inline: 0.5rem; }
+.tones > small, .tones .progress { grid-column: span 2; }
+.tones .progress { display: grid; grid-template-columns: 1fr 2.4rem; align-items: center; text-align: end; font-variant-numeric: tabular-nums; }
+.tones progress { width: 100%; }
+
 #print { aspect-ratio: 1; border-radius: 1px; }
 .hungry { --tone: #1f8f88; }
 .content { --tone: #6fcb4a; }

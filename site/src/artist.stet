@@ -17,7 +17,10 @@ pub var place: Vec2? = none
 
 var has_looked = false
 
-pub fn start() { @is_working = true }
+pub fn start() {
+  studio.stop_toning()
+  @is_working = true
+}
 
 // The visitor gets a steady lamp, whatever the artist was in the middle of.
 pub fn step_aside() {

@@ -6,7 +6,7 @@ import ./dish { Dish }
 import ./exposure { Exposure }
 import ./lamp { Lamp }
 import ./slide { Slide }
-import ./snapshot { Census, Snapshot }
+import ./snapshot { Census, Printing, Snapshot }
 import ./speck { Speck, pack_place }
 import ./spots
 import ./tones { Polarity }
@@ -132,5 +132,6 @@ export fn Darkroom.snapshot(edit self, grains_drawn: Size) -> Snapshot {
     power: @power,
     census: Census.of(@dish),
     closeup: @microscope.look(@dish.swimmers, lamplight),
+    printing: @printing.map(print => Printing { percent_done: print.percent_done() }),
   }
 }

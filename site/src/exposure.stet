@@ -18,7 +18,8 @@ pub const fewest_swimmers = 24_000
 pub const setting = Lamp { stops: 1 }
 
 // These count from the press. At first the mask is whole, so that the cells grow hungry and spread
-// out. Then the whole picture deepens together, and the parts that are behind have time to catch up.
+// out. Then the whole picture deepens together, and the parts that are behind have time to catch
+// up.
 const first_pinholes = 20 * ticks_per_second
 const full_depth = 70 * ticks_per_second
 const last_pinholes = 80 * ticks_per_second

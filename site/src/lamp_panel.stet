@@ -32,7 +32,13 @@ pub view LampPanel() {
         on.input={adjust(Lamp { ..studio.setting, hertz: value })}
       />
     </div>
-    <p id="forecast" class="note">{forecast(studio.setting)}</p>
+    <p id="forecast" class="note">
+      if studio.is_toning {
+        "The print has the lamp for now. Your settings come back when it ends."
+      } else {
+        {forecast(studio.setting)}
+      }
+    </p>
   </section>
 }
 

@@ -32,7 +32,10 @@ pub fn show(picture: Picture, canvas: HTMLCanvasElement) { @canvases[picture] = 
 pub fn slow_down(is_slow: Bool) { @is_slow = is_slow }
 
 // Hangs up the print once the last sinking cell has landed, and starts a fresh dish.
-pub fn hang_up_print() { @is_hanging = true }
+pub fn hang_up_print() {
+  studio.stop_toning()
+  @is_hanging = true
+}
 
 // A browser may take its GPU away, as after a long sleep, and then have none for a while.
 task find_gpu {
@@ -111,7 +114,7 @@ fn replace_dish(edit room: Darkroom, census: Census, cells_on_line: Int) {
   require census.settled + census.sinking == cells_on_line
 
   room = fresh_dish()
-  studio.set_printer(:artist)
+  studio.note_fresh_dish()
 }
 
 fn fresh_dish() -> Darkroom {

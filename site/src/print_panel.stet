@@ -4,6 +4,7 @@ import ./artist
 import ./player
 import ./snapshot { Census }
 import ./studio
+import ./tone_controls { ToneControls }
 
 pub view PrintPanel() {
   <section aria-labelledby="print-title" on.click={artist.step_aside()}>
@@ -31,11 +32,13 @@ pub view PrintPanel() {
         </small>
       </div>
     </div>
+    <ToneControls/>
     <Count census={studio.census}/>
   </section>
 }
 
 fn settle() {
+  studio.stop_toning()
   studio.set_printer(:visitor)
   studio.order(:settle)
 }

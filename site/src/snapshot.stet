@@ -4,7 +4,8 @@ import ./dish { Dish }
 import ./mind
 
 // `floor` is the part of the lamp's light that gets to each spot of the floor. `new_grains` has the
-// packed places of the settled cells that haven't been drawn yet.
+// packed places of the settled cells that haven't been drawn yet. `printing` is there for as long
+// as a print in tones is being made.
 pub data Snapshot {
   swimmers: List<u32>,
   new_grains: List<u32>,
@@ -12,7 +13,10 @@ pub data Snapshot {
   power: F32,
   census: Census,
   closeup: Closeup?,
+  printing: Printing?,
 }
+
+pub data Printing { percent_done: Int }
 
 // A cell that's `sinking` is also counted under its mood.
 pub data Census {

@@ -8,6 +8,7 @@ import ./lamp { Lamp }
 import ./plates { Plate }
 import ./slide { Slide }
 import ./snapshot { Census, Snapshot }
+import ./tones { Polarity }
 
 // Only the visitor's work is kept between visits.
 pub type Maker = visitor | artist
@@ -18,8 +19,14 @@ pub var drawing = Drawing(Plate.fern.sketch().to_slide())
 pub var ticks_so_far = 0
 pub var census = Census {}
 
-// Whose the print in the dish is. It's the visitor's once they press Settle or Hang up for it.
+// Whose the print in the dish is. It's the visitor's once they press one of the buttons for it.
 pub var printer = Maker.artist
+
+// How a print in tones is getting on in this dish.
+pub type Toning = idle | running(percent_done: Int) | finished
+
+pub var toning = Toning.idle
+pub live is_toning = @toning is :running(_)
 
 // The cell that the microscope is following.
 pub var subject: Cell? = none
@@ -32,7 +39,10 @@ var projected_version = 0
 pub live is_settling = @census.sinking > 0 or @orders.any(next => next is :settle)
 
 task bring_back_slide {
-  if await kept_slide.fetch() is some(kept) { @drawing.start_over(kept) }
+  if await kept_slide.fetch() is some(kept) {
+    stop_toning()
+    @drawing.start_over(kept)
+  }
 }
 
 pub fn advance(edit room: Darkroom, ticks: Int, grains_drawn: Size) -> Snapshot {
@@ -43,20 +53,51 @@ pub fn advance(edit room: Darkroom, ticks: Int, grains_drawn: Size) -> Snapshot 
 
   for next in @orders { room.obey(next) }
   @orders.clear()
-  for _ in 0..ticks { room.tick(@setting) }
+  for _ in 0..ticks {
+    if room.tend_print() { room.obey(:settle) }
+    room.tick(@setting)
+  }
+
   @ticks_so_far += ticks
   latest = room.snapshot(grains_drawn)
   @census = latest.census
-  if @census.settled == 0 and not @is_settling { set_printer(:artist) }  // Blank paper is no print.
+  if @is_toning {
+    @toning = if latest.printing is some(print) { :running(print.percent_done) } else { :finished }
+  }
+
+  forget_blank_print()
   @subject = latest.closeup?.subject
   latest
+}
+
+// Blank paper is no print, unless cells are on their way to it.
+fn forget_blank_print() {
+  if @census.settled == 0 and not @is_settling and not @is_toning { set_printer(:artist) }
 }
 
 pub fn order(next: Order) { @orders.push(next) }
 
 pub fn set_printer(maker: Maker) { @printer = maker }
 
-pub fn set_lamp(next: Lamp) { @setting = next }
+pub fn note_fresh_dish() { (@printer, @toning) = (:artist, :idle) }
+
+pub fn start_toning(polarity: Polarity) {
+  order(:print_in_tones(@drawing.slide, polarity))
+  (@printer, @toning) = (:visitor, :running(0))
+}
+
+pub fn stop_toning() {
+  if not @is_toning { return }
+
+  order(:stop_printing)
+  @toning = :idle
+  forget_blank_print()
+}
+
+pub fn set_lamp(next: Lamp) {
+  stop_toning()
+  @setting = next
+}
 
 pub fn begin_drawing() { @drawing.begin_step() }
 
@@ -85,5 +126,6 @@ pub fn redo_drawing() {
 }
 
 fn note_change(maker: Maker) {
+  stop_toning()
   if maker == :visitor { kept_slide.keep(@drawing.slide) }
 }

@@ -3,9 +3,9 @@ import shading { mix }
 import ./slide { Slide }
 import ./spots
 
-pub table Polarity | label: Str {
-  positive         | "Positive"
-  negative         | "Negative"
+pub table Polarity | label: Str | hint: Str {
+  positive         | "Positive" | "The darker the slide, the deeper the green."
+  negative         | "Negative" | "The clearer the slide, the deeper the green."
 }
 
 // No cell can reach the slide's corners, so they count for nothing here.

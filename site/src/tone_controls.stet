@@ -1,0 +1,67 @@
+// The button that prints in tones, with its choice, and how far it has got.
+import ./artist
+import ./exposure { fewest_swimmers }
+import ./player
+import ./studio
+import ./tones { Polarity }
+
+// Why a print can't begin now.
+live obstacle: Text? = if player.is_hanging {
+  "A print is being hung."
+} else if studio.census.swimming() < fewest_swimmers {
+  "Fewer than {fewest_swimmers.with_commas()} cells are swimming. Pour in more to print in tones."
+} else if @is_slide_even {
+  "The slide is one even tone. Draw on it, or pick another."
+} else {
+  none
+}
+
+live is_slide_even = tones.is_even(studio.drawing.slide)
+
+pub view ToneControls() {
+  var polarity = Polarity.positive
+
+  fn press() {
+    if studio.is_toning { return studio.stop_toning() }
+
+    // The artist steadies the lamp on the way out, which would stop a print that had begun.
+    artist.step_aside()
+    studio.start_toning(@polarity)
+  }
+
+  <div class="tones">
+    <button
+      disabled={not studio.is_toning and @obstacle is not none}
+      aria-describedby="toning"
+      on.click={press()}
+    >
+      if studio.is_toning { "Stop" } else { "Print in tones" }
+    </button>
+    <div class="segmented" role="group" aria-label="Kind of print">
+      for choice in Polarity.all {
+        <button
+          aria-pressed={@polarity == choice}
+          disabled={studio.is_toning}
+          on.click={@polarity = choice}
+        >
+          {choice.label}
+        </button>
+      }
+    </div>
+    if studio.toning is :running(percent_done) {
+      <div class="progress">
+        <progress aria-label="Printing in tones" max="100" value={percent_done}></progress>
+        <small>"{percent_done}%"</small>
+      </div>
+    }
+    <small id="toning" class="muted" role="status">{note(@polarity)}</small>
+  </div>
+}
+
+fn note(polarity: Polarity) -> Text {
+  match studio.toning {
+    :running(_) => "The cells spread out in the dark, and then settle a few at a time."
+    :finished => "The print is finished. {@obstacle else ""}".trim()
+    :idle => @obstacle else polarity.hint
+  }
+}
