@@ -1,8 +1,8 @@
 import shading { Rgb, vec2 }
 import test_tabs { BrowserTab, becomes_true, css, wait }
 import ./visit {
-  caption, captions, choose_photo, colors_in, drag_across, figures, is_paper, look_of_slide,
-  open_page, open_water, redraw, redraw_on_new_gpu, reload,
+  caption, captions, choose_photo, color_near, hang_a_print, is_dark, colors_in, drag_across,
+  figures, is_paper, look_of_slide, open_page, open_water, redraw, redraw_on_new_gpu, reload,
 }
 
 with test_tabs
@@ -12,6 +12,7 @@ const bands: [u8] = embed "bands.png"
 
 fn open_with_bands() -> BrowserTab {
   tab = open_page()
+  tab.click("Take over")  // A real press on Photo would do this, but a test's file needs none.
   choose_photo(tab, bands)
   tab
 }
@@ -139,4 +140,162 @@ test "it's disabled, and says why, for an even slide, too few cells or a print t
   for button in ["Settle", "Hang up"] { tab.click(button) }
   expect tab.is_disabled("Print in tones") and tab.has_text(css("#toning"), "being hung")
   expect becomes_true(10s, () => tab.is_enabled("Print in tones"))
+}
+
+// Returns how the moth, the pear and the eye look on the small slide.
+fn print_pear_between_moth_and_eye(tab: BrowserTab) -> List<List<Rgb>> {
+  looks = ["Moth", "Pear", "Eye"].map(plate => {
+    tab.click(plate)
+    look_of_slide(tab)
+  })
+
+  expect looks[0] != looks[1] and looks[1] != looks[2]
+
+  tab.click("Undo")
+  tab.click("Print in tones")
+  wait(1s)
+  expect look_of_slide(tab) == looks[1]
+  expect becomes_true(30s, () => settled(tab) > 0)
+  expect look_of_slide(tab) == looks[1]
+  looks
+}
+
+test "after Stop, the sinking cells land and no more, and the slide, Undo and Redo are as they were" {
+  set_time_limit(20m)
+  tab = open_page()
+  [moth, pear, eye] = print_pear_between_moth_and_eye(tab) else panic("there are three")
+  at_stop = settled(tab)
+  tab.click("Stop")
+  wait(10s)
+  landed = settled(tab)
+  wait(10s)
+  expect landed > at_stop and settled(tab) == landed and not is_finished(tab)
+  expect look_of_slide(tab) == pear
+  tab.click("Redo")
+  expect look_of_slide(tab) == eye
+  for _ in 0..2 { tab.click("Undo") }
+  expect look_of_slide(tab) == moth
+}
+
+test "the browser asks before a reload in the middle of a print, and the slide comes back" {
+  set_time_limit(20m)
+  tab = open_page()
+  pear = print_pear_between_moth_and_eye(tab)[1]
+  reload(tab)
+  expect tab.browser_messages() == ["Leave site?"] and look_of_slide(tab) == pear
+}
+
+test "the print is the visitor's from the press, unless it's stopped while the paper is blank" {
+  set_time_limit(5m)
+  is_stopped = each(false, true)
+  tab = open_page()
+  tab.click("Print in tones")
+  wait(1s)
+  expect is_running(tab) and tab.is_visible("Watch the artist")
+  if is_stopped { tab.click("Stop") }
+  tab.reload()
+  expect tab.browser_messages().size == if is_stopped { 0 } else { 1 }
+}
+
+test "the tools don't stop a print, but Hang up does, and hangs all of it" {
+  set_time_limit(20m)
+  tab = open_page()
+  tab.click("Pear")
+  pear = look_of_slide(tab)
+  tab.click("Print in tones")
+  for tool in ["Follow", "Pour", "Stir"] {
+    tab.click(tool)
+    drag_across(tab, "#dish", open_water, open_water + vec2(-30, 0))
+  }
+
+  expect becomes_true(30s, () => settled(tab) > 0)
+  [swimming, at_press, poured] = figures(tab) else panic("there are three figures")
+  expect is_running(tab) and swimming + at_press == 48_300 and poured == 48_300
+  tab.click("Hang up")
+  expect not is_running(tab)
+  var landed = at_press
+  expect becomes_true(6s, () => {
+    landed = max(landed, settled(tab))
+    tab.count(css(".line img")) == 1
+  })
+
+  wait(90s)
+  expect figures(tab) == [48_000, 0, 48_000] and look_of_slide(tab) == pear
+  [said] = captions(tab) else panic("there's one print")
+  cells = said.strip_prefix("No. 1: ")?.cut(' ').0.replace(",", "").to_int() else panic("a count")
+
+  // The last few land in the very frame that the print is hung.
+  expect at_press < landed <= cells < landed + 20
+}
+
+test "slow motion slows a print, and neither it nor the drying line stops it" {
+  set_time_limit(10m)
+  tab = open_page()
+  _ = hang_a_print(tab)
+  tab.click("Print in tones")
+  tab.click("Slow motion")
+  for button in ["Print 1", "Take down", "Take it down"] { tab.click(button) }
+  wait(10s)
+  expect percent_done(tab) == 2
+}
+
+type Interruption = stroke | plate | undo | redo | photo | brightness | flicker | settle | artist
+
+test "changing the slide or a dial, Settle and the artist each stop a print, and act as usual" {
+  set_time_limit(20m)
+  tab = open_page()
+  for what in Interruption.all {
+    before = look_of_slide(tab)
+    tab.click("Print in tones")
+    wait(1s)
+    expect (what, is_running(tab), percent_done(tab)) == (what, true, 1)
+    match what {
+      :stroke => drag_across(tab, "#dish", open_water, open_water)
+      :plate => tab.click("Moth")
+      :undo => tab.press("ctrl+z")
+      :redo => tab.click("Redo")
+      :photo => choose_photo(tab, bands)
+      :brightness => tab.type("Brightness", "0.5")
+      :flicker => tab.type("Flicker", "0.5")
+      :settle => tab.click("Settle")
+      :artist => tab.click("Watch the artist")
+    }
+
+    expect (what, is_running(tab)) == (what, false)
+    wait(3s)
+    expect (what, true)
+      == (
+        what,
+        match what {
+          :stroke | :plate | :undo | :redo | :photo => look_of_slide(tab) != before
+          :brightness => tab.value("Brightness") == "0.5"
+          :flicker => tab.value("Flicker") == "0.5"
+          :settle => settled(tab) > 0
+          :artist => tab.is_visible("Take over")
+        },
+      )
+  }
+}
+
+test "a print borrows the lamp but leaves the dials, and then their light shines again" {
+  set_time_limit(20m)
+  tab = open_with_bands()
+  is_stopped = each(false, true)
+  wait(if is_stopped { 1s } else { 60s })
+  tab.type("Brightness", "2")
+  tab.type("Flicker", "2.5")
+  tab.click("Print in tones")
+  wait(12s)
+  redraw(tab)
+  expect is_dark(color_near(tab, "#dish", open_water))
+  expect tab.has_text(css("#forecast"), "The print has the lamp for now.")
+  expect tab.texts(css(".dial span")) == ["×4.0", "2.5 a second"]
+  if is_stopped { tab.click("Stop") } else { expect becomes_true(78s, () => is_finished(tab)) }
+
+  wait(1s)
+  redraw(tab)
+  expect color_near(tab, "#dish", open_water).r > 140
+  expect tab.has_text(css("#forecast"), "Too fast.")
+  expect tab.texts(css(".dial span")) == ["×4.0", "2.5 a second"]
+  if not is_stopped { expect_five_tones_on_paper(tab) }
 }
