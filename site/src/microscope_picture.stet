@@ -1,7 +1,7 @@
 // One cell and its neighbors, as they look through a microscope.
 import browser
 import gpu
-import graphics { Frame }
+import graphics { Frame, Texture }
 import shading { Camera2d, Rgb, Vec2, black, noise, rgb, smoothstep, vec2 }
 import ./portrait
 import ./scene { Scene }
@@ -18,7 +18,8 @@ pub fn draw(canvas: HTMLCanvasElement, world: Scene) {
   frame.render_to_screen(black, (edit pass) => {
     subject = (world.subject else return).moved(world.ahead)
     pass.camera = Camera2d { top_left: subject.at - size / 2, size }
-    pass.fill(pixel => backlight(world, pixel.position_2d()))
+    glass = world.under_lamp()
+    pass.fill(pixel => backlight(world, glass, pixel.position_2d()))
     pass.draw_quads(
       world.neighbors,
       :alpha,
@@ -41,8 +42,8 @@ pub fn draw(canvas: HTMLCanvasElement, world: Scene) {
   })
 }
 
-fn backlight(world: Scene, place: Vec2) -> Rgb {
-  light = world.slide.sample(place / spots.across).r * world.glare
+fn backlight(world: Scene, glass: Texture, place: Vec2) -> Rgb {
+  light = glass.sample(place / spots.across).r * world.glare
 
   // The mottling stays where it is, which shows how the subject is moving.
   mottling = 0.75 + noise(place * 1.3) * 0.35 + noise(place * 5) * 0.15

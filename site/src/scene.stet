@@ -18,6 +18,8 @@ pub type Scene {
   words: gpu.Buffer<u32>,
   pub readonly floor: Texture,
   pub readonly slide: Texture,
+  mask: Texture,
+  is_masked: Bool = false,
   pub readonly grains: Texture,
   pub readonly grain_count: Size = 0,
   pub readonly subject: Speck? = none,
@@ -37,6 +39,7 @@ pub fn Scene.new() -> Scene {
     slice: gpu.Buffer.of(List<Speck>()),
     floor: graphics.create_writable_texture(spots.across, spots.across),
     slide: graphics.create_writable_texture(spots.across, spots.across),
+    mask: graphics.create_writable_texture(spots.across, spots.across),
     grains: graphics.create_writable_texture(grain_pixels, grain_pixels, sampler: Sampler {
       repeats: false,
     }),
@@ -47,6 +50,9 @@ pub fn Scene.update(edit self, latest: Snapshot) {
   @words = gpu.Buffer.of(latest.swimmers)
   fill_with_levels(@floor, latest.floor)
   if not latest.new_grains.is_empty() { @add_grains(latest.new_grains) }
+
+  @is_masked = latest.printing is not none
+  if latest.printing is some(print) { fill_with_clarity(@mask, print.mask) }
 
   @subject = latest.closeup?.speck
   if latest.closeup is some(seen) {
@@ -78,8 +84,17 @@ fn Scene.add_grains(edit self, places: [u32]) {
 pub fn Scene.show_slide(edit self, latest: Slide, version: Int) {
   if @slide_version == version { return }
 
-  fill_with_levels(@slide, latest.clarity.map(level => F32(level) / 255))
+  fill_with_clarity(@slide, latest)
   @slide_version = version
+}
+
+// What the lamp is shining through, which isn't the slide while a print is made in tones.
+pub fn Scene.under_lamp(self) -> read Texture {
+  if @is_masked { @mask } else { @slide }
+}
+
+fn fill_with_clarity(texture: Texture, glass: Slide) {
+  fill_with_levels(texture, glass.clarity.map(level => F32(level) / 255))
 }
 
 fn fill_with_levels(texture: Texture, levels: [F32]) {

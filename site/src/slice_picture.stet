@@ -1,7 +1,7 @@
 // One row of the dish, seen from the side. The light comes down in beams, and each cell leaves a
 // shadow on everything under it.
 import browser
-import graphics { Frame }
+import graphics { Frame, Texture }
 import shading { Camera2d, Quad, Rgb, Rgba, Vec2, black, fract, rgb, smoothstep, vec2 }
 import ./closeup { slice_width }
 import ./light
@@ -22,7 +22,8 @@ pub fn draw(canvas: HTMLCanvasElement, world: Scene) {
       size: vec2(slice_width, water_depth + 2),
     }
 
-    pass.fill(pixel => beam(world, pixel.position_2d()))
+    glass = world.under_lamp()
+    pass.fill(pixel => beam(world, glass, pixel.position_2d()))
     pass.draw_quads(world.slice, :multiply, shadow_quad, (_, _) => shadow.opaque())
     pass.fill_with_alpha(:alpha, pixel => paper(world, pixel.position_2d()))
     pass.draw_quads(
@@ -37,8 +38,8 @@ pub fn draw(canvas: HTMLCanvasElement, world: Scene) {
 // Most cells are near the surface, so that part is stretched.
 fn from_the_side(speck: Speck) -> Vec2 { vec2(speck.at.x, speck.depth.sqrt() * water_depth) }
 
-fn beam(world: Scene, place: Vec2) -> Rgb {
-  clarity = world.slide.load(place.x.to_int_clamped(), world.slice_at.y.to_int_clamped()).r
+fn beam(world: Scene, glass: Texture, place: Vec2) -> Rgb {
+  clarity = glass.load(place.x.to_int_clamped(), world.slice_at.y.to_int_clamped()).r
   strength = clarity * world.glare
   rounded = 1 - (fract(place.x) * 2 - 1).powi(6) * 0.35
   air = 1 + smoothstep(-0.3, -0.4, place.y) * 0.4

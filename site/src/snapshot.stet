@@ -2,6 +2,7 @@
 import ./closeup { Closeup }
 import ./dish { Dish }
 import ./mind
+import ./slide { Slide }
 
 // `floor` is the part of the lamp's light that gets to each spot of the floor. `new_grains` has the
 // packed places of the settled cells that haven't been drawn yet. `printing` is there for as long
@@ -16,7 +17,8 @@ pub data Snapshot {
   printing: Printing?,
 }
 
-pub data Printing { percent_done: Int }
+// The lamp is shining through `mask`, in place of the slide.
+pub data Printing { percent_done: Int, mask: Slide }
 
 // A cell that's `sinking` is also counted under its mood.
 pub data Census {

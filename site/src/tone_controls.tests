@@ -1,8 +1,9 @@
 import shading { Rgb, vec2 }
 import test_tabs { BrowserTab, becomes_true, css, wait }
 import ./visit {
-  caption, captions, choose_photo, color_near, hang_a_print, is_dark, colors_in, drag_across,
-  figures, is_paper, look_of_slide, open_page, open_water, redraw, redraw_on_new_gpu, reload,
+  caption, captions, choose_photo, color_near, hang_a_print, is_dark, is_lamplit, colors_in,
+  drag_across, figures, is_paper, look_of_slide, open_page, open_water, redraw, redraw_on_new_gpu,
+  reload,
 }
 
 with test_tabs
@@ -298,4 +299,25 @@ test "a print borrows the lamp but leaves the dials, and then their light shines
   expect tab.has_text(css("#forecast"), "Too fast.")
   expect tab.texts(css(".dial span")) == ["×4.0", "2.5 a second"]
   if not is_stopped { expect_five_tones_on_paper(tab) }
+}
+
+// Whether the microscope's water and the beams in the slice look lit.
+fn close_views_are_lit(tab: BrowserTab) -> [Bool; 2] {
+  redraw(tab)
+  water = colors_in(tab, "#microscope", vec2(0.3, 0.2), vec2(0.7, 0.8), 6)
+  beams = colors_in(tab, "#slice", vec2(0.4, 0.02), vec2(0.6, 0.06), 3)
+  [water.count(color => color.r > 120) > 12, beams.any(is_lamplit)]
+}
+
+test "the microscope and the slice show the print's light too, while it has the lamp" {
+  set_time_limit(10m)
+  tab = open_page()
+  for button in ["Pear", "Follow"] { tab.click(button) }
+  drag_across(tab, "#dish", open_water, open_water)
+  wait(2s)
+  expect close_views_are_lit(tab) == [true, true]
+  tab.click("Print in tones")
+  expect close_views_are_lit(tab) == [false, false]
+  tab.click("Stop")
+  expect close_views_are_lit(tab) == [true, true]
 }
