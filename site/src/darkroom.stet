@@ -132,6 +132,9 @@ export fn Darkroom.snapshot(edit self, grains_drawn: Size) -> Snapshot {
     power: @power,
     census: Census.of(@dish),
     closeup: @microscope.look(@dish.swimmers, lamplight),
-    printing: @printing.map(print => Printing { percent_done: print.percent_done(), mask: print.mask }),
+    printing: @printing.map(print => Printing {
+      percent_done: print.percent_done(),
+      mask: print.mask,
+    }),
   }
 }

@@ -144,6 +144,15 @@ test "a positive of the bands gets paler from left to right, with sharp edges" {
   expect grains.count(at => 152 <= at.x < 154 and (at.y - 96).abs() < 48) > patches(grains)[3] / 6
 }
 
+test "an even grey prints smoothly, with less scatter from spot to spot than chance would give" {
+  set_time_limit(10m)
+  var room = open(1, bands()), counts = List.filled(spots.count, 0)
+  for at in room.print(bands(), :positive) { counts[spots.under(at)] += 1 }
+  black = List.filled_by(16 * 48, k => counts[(72 + k / 16) * spots.across + 11 + k % 16])
+  mean = F64(black.sum()) / F64(black.size)
+  expect black.sum(count => (F64(count) - mean).pow(2)) / F64(black.size) < 0.6 * mean
+}
+
 test "a positive is as good after the cells have crowded into the light, under any dials" {
   set_time_limit(10m)
   var room = open(2, bands())

@@ -6,6 +6,7 @@
 //
 // This only looks at the dish. It has no way to change a cell.
 import random { Rng }
+import shading { mix }
 import ./dish { Dish }
 import ./lamp { Lamp, ticks_per_second }
 import ./slide { Slide }
@@ -87,16 +88,16 @@ fn Exposure.next_mask(edit self, dish: Dish) -> Slide {
     if swimmer.is_sinking { lacking[swimmer.spot()] -= 1 } else { afloat += 1 }
   }
 
-  // A pale grey has less than a grain to a spot, so each spot is judged with its neighbors.
+  // A pale grey has less than a grain to a spot, so each spot is judged with its neighbors. It
+  // counts for more than they do, or the grains would fall into ripples.
   lacking_nearby = spots.blurred(lacking, 1)
 
   // The fewer the cells, the more pinholes it takes to catch them.
   chance_per_grain = eagerness * (spots.dish_area / F32(max(afloat, 1))).sqrt()
   var mask = Slide.smoked()
   for spot, depth in @depths {
-    if depth > 0 and @rng.chance(F64(lacking_nearby[spot] * chance_per_grain)) {
-      mask.clarity[spot] = 255
-    }
+    chance = mix(lacking_nearby[spot], lacking[spot], 0.25) * chance_per_grain
+    if depth > 0 and @rng.chance(F64(chance)) { mask.clarity[spot] = 255 }
   }
 
   mask
