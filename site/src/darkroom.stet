@@ -46,8 +46,13 @@ pub unique type Darkroom {
   // Looking at the dish or changing the slide does nothing to the cells or the water.
   claim every method except [tick, obey] { identical((@dish, @current), old (@dish, @current)) }
 
+  // A print in tones never touches the slide's own image, and never begins by itself.
+  claim every method except [load] { identical(@image, old @image) }
+  claim every method except [obey] { old @printing is not none or @printing is none }
+
 export fn open(seed: u32, slide: Slide) -> Darkroom {
   claim result.dish.poured == 48_000 and result.dish.settled.is_empty() and result.current.is_calm()
+  claim result.printing is none
 
   var dish = Dish.new(seed)
   dish.pour(first_pouring, spots.center, spots.dish_radius)
@@ -59,7 +64,7 @@ export fn Darkroom.load(edit self, slide: Slide) { @image = lamp.project(slide) 
 export fn Darkroom.obey(edit self, order: Order) {
   spec room_left = dish.most_swimmers - old @dish.swimmers.size
   claim @dish.poured == old @dish.poured + if order is :pour(_) { min(300, room_left) } else { 0 }
-  claim if order is :stir(_, _) | :follow(_) { identical(@dish, old @dish) }
+  claim if order is not :pour(_) | :settle { identical(@dish, old @dish) }
 
   // Only Settle lets a cell sink.
   claim if order is not :settle { dish.sinks_no_more(old @dish.swimmers, @dish.swimmers) }
@@ -68,6 +73,13 @@ export fn Darkroom.obey(edit self, order: Order) {
   claim match order {
     :stir(from, to) => identical(@current, water.after_stirring(old @current, from, to))
     else => identical(@current, old @current)
+  }
+
+  // A print in tones starts from the beginning, and the tools leave it running.
+  claim match order {
+    :print_in_tones(_, _) => @printing is some(print) and print.ticks == 0
+    :stop_printing => @printing is none
+    else => identical(@printing, old @printing)
   }
 
   match order {
@@ -83,6 +95,19 @@ export fn Darkroom.obey(edit self, order: Order) {
 // This comes before each tick. It returns whether a print in tones wants the order to Settle, which
 // is its only way to sink a cell.
 export fn Darkroom.tend_print(edit self) -> Bool {
+  // Once a print has ended, it asks for nothing more.
+  claim if @printing is none { not result }
+
+  // It doesn't finish while a cell is still on its way down.
+  claim if old @printing is not none and @printing is none {
+    @dish.swimmers.all(swimmer => not swimmer.is_sinking)
+  }
+
+  // Its light changes only on every tenth tick.
+  claim if old @printing is some(was) and @printing is some(now) {
+    now.ticks == was.ticks + 1 and (was.ticks % 10 == 0 or identical(now.image, was.image))
+  }
+
   if @printing is some(print) and print.is_finished(@dish) { @printing = none }
   if edit @printing is some(print) { print.advance(@dish) } else { false }
 }
@@ -97,7 +122,12 @@ export fn Darkroom.tick(edit self, setting: Lamp) {
     and dish.after_step(carried, lamp.light_through(image, @power)) is some(stepped)
     and identical(@dish, stepped)
 
-  // Nor does the light stir the water.
+  // Unless a print in tones has the lamp, it's the visitor's, as the slide is. A print's is steady.
+  spec shining_now = if old @printing is none { setting } else { Lamp { stops: 1, hertz: 0 } }
+  claim identical((@beat, @power), (shining_now.beat_after(old @beat), shining_now.power(@beat)))
+  claim identical(@printing, old @printing)
+
+  // The light doesn't stir the water.
   claim identical(@current, if was_calm { old @current } else { water.after_fading(old @current) })
 
   if not @current.is_calm() {
@@ -120,6 +150,7 @@ export fn Darkroom.snapshot(edit self, grains_drawn: Size) -> Snapshot {
   claim result.census.sinking == @dish.swimmers.count(swimmer => swimmer.is_sinking)
   claim result.swimmers.size == speck.words_per_swimmer * result.census.swimming()
   claim grains_drawn + result.new_grains.size == result.census.settled
+  claim (result.printing is none) == (@printing is none)
 
   lamplight = @power * lamp.usual_light
   var swimmers = List<u32>()
