@@ -81,12 +81,19 @@ pub fn set_printer(maker: Maker) { @printer = maker }
 
 pub fn note_fresh_dish() { (@printer, @toning) = (:artist, :idle) }
 
+// Neither starting nor stopping changes the slide, Undo, Redo, the dials or the kept slide.
 pub fn start_toning(polarity: Polarity) {
+  claim identical((@drawing, @setting), old (@drawing, @setting))
+  claim kept_slide.keep never called
+
   order(:print_in_tones(@drawing.slide, polarity))
   (@printer, @toning) = (:visitor, :running(0))
 }
 
 pub fn stop_toning() {
+  claim identical((@drawing, @setting), old (@drawing, @setting))
+  claim kept_slide.keep never called
+
   if not @is_toning { return }
 
   order(:stop_printing)
