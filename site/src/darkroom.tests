@@ -87,6 +87,27 @@ test "each grain is handed over once, however often the page asks" {
   expect drawn.count(place => is_on_bar(speck.unpack_place(place))) > drawn.size * 9 / 10
 }
 
+test "the census foretells how many cells each Settle will leave afloat, hungry ones included" {
+  set_time_limit(120s)
+  var room = open(1, Slide.smoked().inverted())
+  room.expose(Lamp {}, 5)
+  for _ in 0..each(0, 40) { room.obey(:pour(spots.center)) }
+  first = Census.of(room.dish)
+  for k, fed_left in [32_000, 21_333, 14_222] {
+    before = Census.of(room.dish)
+    room.obey(:settle)
+    afloat = room.dish.swimmers.count(swimmer => not swimmer.is_sinking)
+    expect Census.of(room.dish).afloat_after(0) == afloat
+    for guess in [
+      first.poured - 48_000 + fed_left,
+      first.afloat_after(k + 1),
+      before.afloat_after(1),
+    ] {
+      expect (guess - afloat).abs() < 400
+    }
+  }
+}
+
 test "stirring smears the picture, and it swims back" {
   set_time_limit(120s)
   var room = open(1, bars())

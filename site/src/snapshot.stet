@@ -32,6 +32,16 @@ pub data Census {
 
 pub fn Census.swimming(self) -> Int { @hungry + @content + @overexposed }
 
+// How many swimmers aren't sinking, once Settle has been pressed this many more times. Each is
+// taken to sink its usual third of the fed ones, though chance makes that a few more or fewer.
+pub fn Census.afloat_after(self, settles: Size) -> Int {
+  claim if settles == 0 { result == @swimming() - @sinking }
+
+  var fed = @content + @overexposed - @sinking
+  for _ in 0..settles { fed -= fed / 3 }
+  @hungry + fed
+}
+
 pub fn Census.of(dish: Dish) -> Census {
   // The figures that the page shows add up too.
   claim result.swimming() + result.settled == result.poured

@@ -38,6 +38,10 @@ var projected_version = 0
 // Whether more cells are on their way to the paper.
 pub live is_settling = @census.sinking > 0 or @orders.any(next => next is :settle)
 
+// The swimmers that aren't sinking. A Settle counts from its press, since the next tick is a long
+// way off if the GPU is lost.
+pub live afloat = @census.afloat_after(@orders.count(next => next is :settle))
+
 task bring_back_slide {
   if await kept_slide.fetch() is some(kept) {
     stop_toning()

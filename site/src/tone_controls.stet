@@ -10,6 +10,9 @@ live obstacle: Text? = if player.is_hanging {
   "A print is being hung."
 } else if studio.census.swimming() < fewest_swimmers {
   "Fewer than {fewest_swimmers.with_commas()} cells are swimming. Pour in more to print in tones."
+} else if studio.afloat < fewest_swimmers {
+  "Sinking cells don't count, and fewer than {fewest_swimmers.with_commas()} others are left. "
+    + "Pour in more to print in tones."
 } else if @is_slide_even {
   "The slide is one even tone. Draw on it, or pick another."
 } else {

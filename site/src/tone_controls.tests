@@ -143,6 +143,50 @@ test "it's disabled, and says why, for an even slide, too few cells or a print t
   expect becomes_true(10s, () => tab.is_enabled("Print in tones"))
 }
 
+// Feeds every cell, and then picks a slide that can be printed.
+fn settle_fed_cells(tab: BrowserTab, times: Int, is_gpu_lost: Bool = false) {
+  for button in ["Blank", "Invert"] { tab.click(button) }
+  wait(5s)
+  if is_gpu_lost { tab.lose_gpu(missing_for: 5s) }
+  for _ in 0..times { tab.click("Settle") }
+  tab.click("Pear")
+}
+
+fn blames_sinking_cells(tab: BrowserTab) -> Bool {
+  tab.has_text(css("#toning"), "Sinking cells don't count")
+}
+
+test "after one Settle there are still enough cells that aren't sinking, but not after two" {
+  set_time_limit(10m)
+  (times, is_gpu_lost) = (each(1, 2), each(false, true))
+  tab = open_page()
+  settle_fed_cells(tab, times, is_gpu_lost: is_gpu_lost)
+  for pause in [0s, 200ms] {
+    wait(pause)
+    expect tab.is_disabled("Print in tones") == (times == 2)
+    expect blames_sinking_cells(tab) == (times == 2) and figures(tab) == [48_000, 0, 48_000]
+  }
+
+  // Once they've landed, they're no longer the reason.
+  wait(12s)
+  expect tab.is_disabled("Print in tones") == (times == 2) and not blames_sinking_cells(tab)
+  expect tab.has_text(css("#toning"), "Fewer than 24,000 cells are swimming.") == (times == 2)
+}
+
+test "cells that are poured in make up for those that are still sinking" {
+  set_time_limit(10m)
+  tab = open_page()
+  settle_fed_cells(tab, 2)
+  tab.click("Pour")
+  drag_across(tab, "#dish", open_water, open_water, hold: 270ms)
+  wait(100ms)
+  expect figures(tab)[2] == 49_800 and tab.is_disabled("Print in tones")
+  drag_across(tab, "#dish", open_water, open_water, hold: 270ms)
+  wait(100ms)
+  expect figures(tab)[2] == 51_600 and tab.is_enabled("Print in tones")
+  expect settled(tab) < 1000
+}
+
 // Returns how the moth, the pear and the eye look on the small slide.
 fn print_pear_between_moth_and_eye(tab: BrowserTab) -> List<List<Rgb>> {
   looks = ["Moth", "Pear", "Eye"].map(plate => {
