@@ -95,6 +95,7 @@ dialog.viewer { width: min(92vw, 100dvh - 8rem); max-width: none; }
 #keys { display: none; position: absolute; inset: auto 0 0; margin: 0; text-align: center; background: #0b0f0dcc; pointer-events: none; }
 .dish:focus-visible #keys { display: block; }
 .tools { justify-content: center; }
+.tools button { padding-inline: 0.5rem; }
 .tools .brush { display: flex; align-self: center; align-items: center; gap: 0.5rem; }
 .brush input { width: 6rem; }
 .caption { display: flex; flex-wrap: wrap; gap: 0 0.8rem; align-items: baseline; justify-content: center; min-height: 1.8rem; text-align: center; }

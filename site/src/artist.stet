@@ -51,7 +51,7 @@ task work {
 // The visitor's print goes on the line, and their slide is left for Undo to bring back.
 fn clear_bench() {
   studio.set_lamp(Lamp {})
-  if studio.census.settled > 0 or studio.is_settling { await hang_up() }
+  if studio.has_print { await hang_up() }
   if studio.drawing.version > 0 {
     await draw(:fern, "A fern, wiped into the soot on the slide.")
   }

@@ -41,6 +41,48 @@ test "a steady lamp develops the slide, fast flicker blurs it, and it comes back
   expect room.percent_on_bars() > 90
 }
 
+// Two blocks of the same size, side by side.
+fn is_on_block(place: Vec2, left: F32) -> Bool {
+  left <= place.x < left + 50 and 50 <= place.y < 142
+}
+
+fn Darkroom.cells_on_blocks(self) -> List<Int> {
+  lefts: [F32] = [30, 112]
+  lefts.map(left => @dish.swimmers.count(swimmer => is_on_block(swimmer.at, left)))
+}
+
+test "a block that's cleared late stays thin, but a fresh dish fills both alike" {
+  set_time_limit(5m)
+  both = Slide.painted(at => if is_on_block(at, 30) or is_on_block(at, 112) { 1 } else { 0 })
+  var stale = open(1, Slide.painted(at => if is_on_block(at, 30) { 1 } else { 0 }))
+  stale.expose(Lamp {}, 30)
+  stale.load(both)
+  stale.expose(Lamp {}, 15)
+  expect stale.cells_on_blocks()[1] < 12_000
+
+  for seed in 2..6 {
+    var fresh = open(u32(seed), both)
+    expect fresh.cells_on_blocks().all(cells => 7500 <= cells <= 8500)
+    fresh.expose(Lamp {}, 15)
+    expect fresh.cells_on_blocks().all(cells => 21_000 <= cells <= 24_000)
+  }
+}
+
+test "a fresh dish is spread evenly, from the middle to the glass and all the way round" {
+  set_time_limit(120s)
+
+  // Six rings of equal area, each cut into eight, should hold a thousand cells to a piece.
+  var pieces = List.filled(48, 0)
+  for swimmer in open(u32(each(0..20) * 52_631), bars()).dish.swimmers {
+    offset = (swimmer.at - spots.center) / spots.dish_radius
+    ring = (offset.length_squared() * 6).to_int_clamped(0, 5)
+    halves = [offset.x > 0, offset.y > 0, offset.x.abs() > offset.y.abs()]
+    pieces[8 * ring + 4 * Int(halves[0]) + 2 * Int(halves[1]) + Int(halves[2])] += 1
+  }
+
+  expect pieces.sum() == 48_000 and pieces.all(cells => 860 < cells < 1140)
+}
+
 test "a slow pulse leaves the picture sharp" {
   set_time_limit(120s)
   expect percent_on_bars_under(Lamp { hertz: 0.25 }) > 85

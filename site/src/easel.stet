@@ -7,7 +7,9 @@ import ./hand { Tool }
 import ./player { Picture }
 import ./studio
 
-live caption: Text = if hand.tool == :pour and studio.census.swimming() >= dish.most_swimmers {
+live caption: Text = if player.is_fresh_dish_due and player.is_hanging {
+  "The print goes on the line first, and then you get a fresh dish."
+} else if hand.tool == :pour and studio.census.swimming() >= dish.most_swimmers {
   "The dish is full. Let some cells settle, to make room."
 } else {
   hand.tool.hint
@@ -100,7 +102,13 @@ view Tools() {
         on.input={hand.resize_brush(value)}
       />
     </label>
+    <button on.click={start_afresh()}><Icon name={icons.refresh_cw}/>"Fresh dish"</button>
   </div>
+}
+
+fn start_afresh() {
+  artist.step_aside()
+  player.ask_for_fresh_dish()
 }
 
 view ToolIcon(tool: Tool) {

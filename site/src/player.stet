@@ -25,6 +25,7 @@ pub var has_gpu: Bool? = none
 var gpus_lost = 0
 pub var is_slow = false
 pub var is_hanging = false
+pub var is_fresh_dish_due = false
 var canvases = Map<Picture, HTMLCanvasElement>()
 
 pub fn show(picture: Picture, canvas: HTMLCanvasElement) { @canvases[picture] = canvas }
@@ -35,6 +36,13 @@ pub fn slow_down(is_slow: Bool) { @is_slow = is_slow }
 pub fn hang_up_print() {
   studio.stop_toning()
   @is_hanging = true
+}
+
+// Any print that's in the dish is hung up first, and stays whoever's it was.
+pub fn ask_for_fresh_dish() {
+  studio.stop_toning()
+  if studio.has_print { hang_up_print() }
+  @is_fresh_dish_due = true
 }
 
 // A browser may take its GPU away, as after a long sleep, and then have none for a while.
@@ -83,15 +91,17 @@ fn play_until_gpu_is_lost(edit room: Darkroom) {
     world.ahead = F32(ticks_due)
     world.show_slide(studio.drawing.slide, studio.drawing.version)
     for picture, canvas in @canvases { draw(picture, canvas, world) }
-    if @is_hanging and not studio.is_settling {
+    if (@is_hanging or @is_fresh_dish_due) and not studio.is_settling {
       // The dish stands still meanwhile, and is only emptied once its print is safely on the line.
       is_hung = await hang(world.grains, world.grain_count) else return
-      if is_hung {
+      if is_hung or (@is_fresh_dish_due and world.grain_count == 0) {
         replace_dish(edit room, studio.census, world.grain_count)
-        (world, ticks_due) = (Scene.new(), 1.0)
+        ticks_due = 1.0
       }
 
-      @is_hanging = false
+      // Only grains outlast a snapshot. A new Scene for blank paper would just make the glare jump.
+      if is_hung { world = Scene.new() }
+      (@is_hanging, @is_fresh_dish_due) = (false, false)
     }
   }
 }
@@ -115,6 +125,9 @@ fn replace_dish(edit room: Darkroom, census: Census, cells_on_line: Int) {
 
   room = fresh_dish()
   studio.note_fresh_dish()
+
+  // A drop or a stir that's still waiting for its tick would leave the new cells uneven.
+  if @is_fresh_dish_due { studio.cancel_orders() }
 }
 
 fn fresh_dish() -> Darkroom {

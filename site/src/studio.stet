@@ -38,6 +38,9 @@ var projected_version = 0
 // Whether more cells are on their way to the paper.
 pub live is_settling = @census.sinking > 0 or @orders.any(next => next is :settle)
 
+// Blank paper is no print, unless cells are on their way to it.
+pub live has_print = @census.settled > 0 or @is_settling
+
 // The swimmers that aren't sinking. A Settle counts from its press, since the next tick is a long
 // way off if the GPU is lost.
 pub live afloat = @census.afloat_after(@orders.count(next => next is :settle))
@@ -74,12 +77,13 @@ pub fn advance(edit room: Darkroom, ticks: Int, grains_drawn: Size) -> Snapshot 
   latest
 }
 
-// Blank paper is no print, unless cells are on their way to it.
 fn forget_blank_print() {
-  if @census.settled == 0 and not @is_settling and not @is_toning { set_printer(:artist) }
+  if not @has_print and not @is_toning { set_printer(:artist) }
 }
 
 pub fn order(next: Order) { @orders.push(next) }
+
+pub fn cancel_orders() { @orders.clear() }
 
 pub fn set_printer(maker: Maker) { @printer = maker }
 

@@ -8,6 +8,8 @@ import ./tones { Polarity }
 // Why a print can't begin now.
 live obstacle: Text? = if player.is_hanging {
   "A print is being hung."
+} else if player.is_fresh_dish_due {
+  "A fresh dish is on its way."
 } else if studio.census.swimming() < fewest_swimmers {
   "Fewer than {fewest_swimmers.with_commas()} cells are swimming. Pour in more to print in tones."
 } else if studio.afloat < fewest_swimmers {
