@@ -196,3 +196,60 @@ test "a print that's in the dish is hung first, without a question, and is kept"
   reload(tab)
   expect tab.browser_messages().is_empty() and captions(tab) == [caption(1, settled)]
 }
+
+test "cells that are sinking, or about to, all land on the print before the dish goes" {
+  set_time_limit(10m)
+  tab = open_page()
+  for button in ["Blank", "Invert"] { tab.click(button) }
+  wait(2s)
+  if each(false, true) { tab.lose_gpu(missing_for: 1s) }
+  for _ in 0..40 { tab.click("Settle") }
+  tab.click("Fresh dish")
+  wait(500ms)
+  expect tab.has_text(css(".caption"), "The print goes on the line first")
+  expect tab.is_enabled("Fresh dish") and tab.is_disabled("Settle")
+  pour_a_drop(tab)
+  expect becomes_true(8s, () => tab.count(css(".line img")) > 0)
+  wait(200ms)
+  expect figures(tab) == fresh and captions(tab) == [caption(1, 48_000)]
+  expect not tab.has_text(css(".caption"), "The print goes on the line first")
+}
+
+test "after a Settle that sinks no cell, the fresh dish comes and nothing is hung" {
+  set_time_limit(5m)
+  tab = open_page()
+  tab.click("Blank")
+  pour_a_drop(tab)
+  wait(10s)
+  tab.click("Settle")
+  get_fresh_dish(tab)
+  expect figures(tab) == fresh and tab.count(css(".line img")) == 0 and tab.is_enabled("Settle")
+}
+
+test "what a print in tones has settled so far is hung, and is the visitor's" {
+  set_time_limit(10m)
+  tab = open_page()
+  for button in ["Pear", "Print in tones"] { tab.click(button) }
+  expect becomes_true(30s, () => figures(tab)[1] > 100)
+  tab.click("Fresh dish")
+  expect not tab.is_visible("Stop")
+  expect becomes_true(6s, () => tab.count(css(".line img")) > 0)
+  wait(5s)
+  expect figures(tab) == fresh and tab.is_enabled("Print in tones")
+  hung = captions(tab)
+  reload(tab)
+  expect tab.browser_messages().is_empty() and hung.size == 1 and captions(tab) == hung
+}
+
+test "a print that only the artist settled is hung as the artist's, and isn't kept" {
+  set_time_limit(10m)
+  tab = open_page()
+  expect becomes_true(40s, () => tab.is_enabled("Hang up"))
+  tab.click("Fresh dish")
+  expect becomes_true(6s, () => tab.count(css(".line img")) == 1)
+  wait(200ms)
+  expect figures(tab) == fresh and tab.is_visible("Watch the artist")
+  reload(tab)
+  expect tab.browser_messages().is_empty() and captions(tab).is_empty()
+  expect tab.is_visible("Take over")
+}

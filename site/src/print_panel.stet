@@ -17,7 +17,11 @@ pub view PrintPanel() {
         on.mount={player.show(:print, element)}
       ></canvas>
       <div class="actions">
-        <button class="primary" disabled={player.is_hanging or player.is_fresh_dish_due} on.click={settle()}>
+        <button
+          class="primary"
+          disabled={player.is_hanging or player.is_fresh_dish_due}
+          on.click={settle()}
+        >
           <Icon name={icons.arrow_down_to_line}/>"Settle"
         </button>
         <button disabled={studio.census.settled == 0 or player.is_hanging} on.click={hang_up()}>
