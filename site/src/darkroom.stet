@@ -52,6 +52,8 @@ pub unique type Darkroom {
 
 export fn open(seed: u32, slide: Slide) -> Darkroom {
   claim result.dish.poured == 48_000 and result.dish.settled.is_empty() and result.current.is_calm()
+  claim result.dish.swimmers.size == 48_000
+  claim result.dish.swimmers.all(swimmer => not swimmer.is_sinking)
   claim result.printing is none
 
   var dish = Dish.new(seed)

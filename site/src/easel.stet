@@ -4,6 +4,7 @@ import icons { Icon }
 import ./artist
 import ./dish
 import ./hand { Tool }
+import ./kept_slide
 import ./player { Picture }
 import ./studio
 
@@ -107,6 +108,18 @@ view Tools() {
 }
 
 fn start_afresh() {
+  // The press is always heard. It leaves the slide, Undo, Redo and the kept slide alone.
+  claim player.is_fresh_dish_due and not artist.is_working and not studio.is_toning
+  claim identical(studio.drawing, old studio.drawing)
+  claim kept_slide.keep never called
+
+  // The settings stay too, but for the dials if the artist had them.
+  claim old artist.is_working or identical(studio.setting, old studio.setting)
+  claim identical(
+    (hand.tool, hand.brush_radius, player.is_slow),
+    old (hand.tool, hand.brush_radius, player.is_slow),
+  )
+
   artist.step_aside()
   player.ask_for_fresh_dish()
 }

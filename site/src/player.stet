@@ -5,6 +5,7 @@ import graphics { Texture }
 import ./darkroom { Darkroom }
 import ./dish_picture
 import ./drying_line
+import ./kept_slide
 import ./lamp
 import ./microscope_picture
 import ./print_picture
@@ -122,6 +123,10 @@ fn hang(grains: Texture, cells: Size) -> Bool? {
 // This is the only way to be rid of a dish. Every cell that was let settle has to be on the line.
 fn replace_dish(edit room: Darkroom, census: Census, cells_on_line: Int) {
   require census.settled + census.sinking == cells_on_line
+
+  // A new dish changes nothing of the slide, Undo, Redo, the dials or the kept slide.
+  claim identical((studio.drawing, studio.setting), old (studio.drawing, studio.setting))
+  claim kept_slide.keep never called
 
   room = fresh_dish()
   studio.note_fresh_dish()

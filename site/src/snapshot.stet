@@ -47,6 +47,7 @@ pub fn Census.of(dish: Dish) -> Census {
   claim result.swimming() + result.settled == result.poured
   claim result.settled == dish.settled.size and result.poured == dish.poured
   claim result.sinking == dish.swimmers.count(swimmer => swimmer.is_sinking)
+  claim result.afloat_after(0) == dish.swimmers.count(swimmer => not swimmer.is_sinking)
   claim result.hungry == dish.swimmers.count(swimmer => swimmer.mind.energy < mind.hungry_below)
   claim result.overexposed
     == dish.swimmers.count(swimmer => swimmer.mind.energy > mind.overexposed_above)
