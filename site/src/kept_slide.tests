@@ -9,7 +9,7 @@ import ./visit {
 
 with test_tabs
 
-fn kept(tab: BrowserTab) -> Slide? {
+pub fn kept(tab: BrowserTab) -> Slide? {
   file = try tab.stored_file(key)
   bytes.try_decode<Slide>(try seal.unsealed(file.body))
 }
