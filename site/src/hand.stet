@@ -4,6 +4,7 @@ import ./artist
 import ./closeup
 import ./darkroom
 import ./dish_picture { camera }
+import ./kept_slide
 import ./spots
 import ./studio
 import ./water
@@ -50,6 +51,8 @@ task keep_pouring {
 }
 
 pub fn pick_up(chosen: Tool) {
+  claim identical(studio.drawing, old studio.drawing) and kept_slide.keep never called
+
   if chosen != :follow { artist.step_aside() }
   @tool = chosen
 }
@@ -85,7 +88,12 @@ pub fn leave() {
   if @pressing is none { @place = none }
 }
 
+// Whatever is done with any tool but a brush, the slide, Undo, Redo and the kept slide are as they
+// were. That includes which step the artist's next stroke will belong to.
 fn put_down(grip: Grip, at: Vec2) {
+  claim if old @tool is not :wipe | :soot { identical(studio.drawing, old studio.drawing) }
+  claim before kept_slide.keep(_) { @tool is :wipe | :soot }
+
   if @pressing is not none { return }
 
   if @tool != :follow { artist.step_aside() }
@@ -103,6 +111,9 @@ fn put_down(grip: Grip, at: Vec2) {
 }
 
 fn move_to(grip: Grip, to: Vec2) {
+  claim if old @tool is not :wipe | :soot { identical(studio.drawing, old studio.drawing) }
+  claim before kept_slide.keep(_) { @tool is :wipe | :soot }
+
   if @pressing is some(holder) and holder != grip { return }
 
   if @pressing is not none { drag(@place else to, to) }
@@ -110,10 +121,15 @@ fn move_to(grip: Grip, to: Vec2) {
 }
 
 fn lift(grip: Grip) {
+  claim identical(studio.drawing, old studio.drawing) and kept_slide.keep never called
+
   if @pressing == grip { @pressing = none }
 }
 
 fn drag(from: Vec2, to: Vec2) {
+  claim if old @tool is not :wipe | :soot { identical(studio.drawing, old studio.drawing) }
+  claim before kept_slide.keep(_) { @tool is :wipe | :soot }
+
   match @tool {
     :wipe => studio.stroke(:visitor, from, to, F32(@brush_radius), 1)
     :soot => studio.stroke(:visitor, from, to, F32(@brush_radius), 0)
