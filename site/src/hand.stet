@@ -29,6 +29,9 @@ type Grip = pointer(id: Int) | keys
 // two.
 var pressing: Grip? = none
 
+// Whether this press has made a stroke yet. Any tool may be changed for a brush before it's lifted.
+var has_painted = false
+
 // How many spots an arrow key moves the hand, without Shift and with it.
 const short_step: F32 = 2
 const long_step: F32 = 8
@@ -97,10 +100,7 @@ fn put_down(grip: Grip, at: Vec2) {
   if @pressing is not none { return }
 
   if @tool != :follow { artist.step_aside() }
-  (@pressing, @place) = (grip, at)
-
-  // Whatever the tool is, it may be changed for a brush before it's lifted.
-  studio.begin_drawing()
+  (@pressing, @place, @has_painted) = (grip, at, false)
   match @tool {
     :pour => studio.order(:pour(at))
     :follow => studio.order(:follow(at))
@@ -131,11 +131,18 @@ fn drag(from: Vec2, to: Vec2) {
   claim before kept_slide.keep(_) { @tool is :wipe | :soot }
 
   match @tool {
-    :wipe => studio.stroke(:visitor, from, to, F32(@brush_radius), 1)
-    :soot => studio.stroke(:visitor, from, to, F32(@brush_radius), 0)
+    :wipe => paint(from, to, 1)
+    :soot => paint(from, to, 0)
     :stir => studio.order(:stir(from, to))
     :pour | :follow => {}
   }
+}
+
+// All the strokes of one press are undone together.
+fn paint(from: Vec2, to: Vec2, clarity: F32) {
+  if not @has_painted { studio.begin_drawing() }
+  @has_painted = true
+  studio.stroke(:visitor, from, to, F32(@brush_radius), clarity)
 }
 
 fn place_of(event: PointerEvent) -> Vec2 {
