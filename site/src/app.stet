@@ -4,6 +4,7 @@ import widgets/dialog
 import widgets/shortcuts
 import widgets/toasts
 import ./artist
+import ./cabinet { BrowserDrawer, Drawer }
 import ./drying_line { DryingLine }
 import ./easel { Easel }
 import ./lamp_panel { LampPanel }
@@ -16,7 +17,7 @@ import ./studio
 
 const config = site.Config { wasm: ["site/src/darkroom"] }
 
-with GpuWait = ShaderWait {}
+with GpuWait = ShaderWait {}, Drawer = BrowserDrawer {}
 
 type Shortcut = undo | redo
 

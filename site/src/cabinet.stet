@@ -4,6 +4,24 @@ import ./seal
 
 pub const folder = "cabinet/"
 
+// A test's browser never refuses to read, so reading is a port, which a test can have refuse. What
+// it finds is still sealed.
+pub port Drawer {
+  read(key: Str) within forever -> found(List<u8>) | missing | cant_look | cant_open
+}
+
+pub data BrowserDrawer {}
+
+pub BrowserDrawer is Drawer {
+  fn read(self, key: Str) -> Drawer.read {
+    match await Storage.get_file(key) {
+      :found(file) => :found(await Files.read_bytes(file) else return :cant_open)
+      :missing => :missing
+      :failed(_) => :cant_look
+    }
+  }
+}
+
 // Returns true once it's on disk, and false if the browser couldn't keep it.
 pub fn put(key: Str, contents: [u8]) -> Bool {
   file = Files.from_bytes("kept", "application/octet-stream", seal.sealed(contents))

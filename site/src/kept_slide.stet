@@ -1,6 +1,7 @@
 // Keeps the slide as the visitor last changed it, for their next visit.
 import bytes
-import ./cabinet
+import ./cabinet { Drawer }
+import ./seal
 import ./slide { Slide }
 
 const key = cabinet.folder + "slide"
@@ -15,10 +16,11 @@ pub live is_at_risk = write.running or @has_failed
 
 // It's none if there's no slide to bring back. Nothing is written until this has returned.
 pub fn fetch() -> Slide? {
-  found = match await Storage.get_file(key) {
-    :found(file) => await read_slide(file)
+  found = match await Drawer.read(key) {
+    :found(sealed) => unseal(sealed)
+    :cant_open => unseal([])
     :missing => none
-    :failed(_) => {
+    else => {
       cabinet.warn("This browser couldn't look for a slide from your last visit.")
       none
     }
@@ -30,9 +32,8 @@ pub fn fetch() -> Slide? {
   found
 }
 
-fn read_slide(file: File) -> Slide? {
-  if await cabinet.contents_of(file) is some(contents)
-      and bytes.try_decode<Slide>(contents) is some(found) {
+fn unseal(sealed: [u8]) -> Slide? {
+  if seal.unsealed(sealed) is some(contents) and bytes.try_decode<Slide>(contents) is some(found) {
     return found
   }
 

@@ -1,10 +1,10 @@
 import codec
+import shading { vec2 }
 import test_tabs { BrowserTab, becomes_true, css, wait }
 import ./plates { Plate }
-import ./seal
 import ./visit {
-  choose_photo, drag_across, drag_by_keys, draw_an_l, ferns_stalk, figures, look_of_slide,
-  open_page, open_water, reload, warnings,
+  color_near, is_dark, is_leaf_green, redraw, choose_photo, drag_across, drag_by_keys, draw_an_l,
+  ferns_stalk, figures, look_of_slide, open_page, open_water, reload, warnings,
 }
 
 with test_tabs
@@ -119,4 +119,62 @@ test "a damaged slide is spoken of, and the page opens with the fern" {
     reload(tab)
     expect tab.has_text(css(".toast"), "Your kept slide is damaged") and look_of_slide(tab) == fern
   }
+}
+
+// Stands in for the browser, and gives whatever answer the test has put here.
+shared type FakeDrawer { answer: Drawer.read = :missing }
+
+FakeDrawer is Drawer {
+  fn read(self, _key: Str) -> Drawer.read { @answer }
+}
+
+fn sealed_slide(tab: BrowserTab) -> List<u8> {
+  (tab.stored_file(key) else panic("a slide is kept")).body
+}
+
+test "a slide that the browser won't read isn't replaced, and the page says so and goes on working"
+    with Drawer = FakeDrawer {} {
+  set_time_limit(10m)
+  tab = open_page()
+  tab.click("Moth")
+  moth = look_of_slide(tab)
+  Drawer.answer = each(Drawer.read.cant_look, :cant_open)
+  reload(tab)
+  said = warnings(tab)
+
+  // With no change to lose, the browser doesn't ask.
+  reload(tab)
+  expect tab.browser_messages().is_empty()
+
+  draw_an_l(tab)
+  wait(4s)
+  whole_l = look_of_slide(tab)
+  expect is_leaf_green(color_near(tab, "#dish", vec2(70, 100)))
+  expect is_dark(color_near(tab, "#dish", vec2(122, 80)))
+  tab.click("Undo")
+  expect look_of_slide(tab) != whole_l
+  tab.click("Redo")
+  expect look_of_slide(tab) == whole_l
+  expect kept(tab) == Plate.moth.sketch().to_slide()
+  expect said.size == 1 and said[0].starts_with("This browser couldn't") and warnings(tab) == said
+  expect said[0].contains("Changes to the slide won't be kept until you reload.")
+
+  Drawer.answer = :found(sealed_slide(tab))
+  reload(tab)
+  expect tab.browser_messages() == ["Leave site?"] and warnings(tab).is_empty()
+  expect look_of_slide(tab) == moth
+  tab.click("Invert")
+  expect kept(tab) == Plate.moth.sketch().to_slide().inverted()
+}
+
+test "a slide that was read and found damaged is replaced at the next change" {
+  set_time_limit(5m)
+  tab = open_page()
+  tab.store_file(key, seal.sealed("not a slide"))
+  reload(tab)
+  expect tab.has_text(css(".toast"), "Your kept slide is damaged")
+  tab.click("Moth")
+  reload(tab)
+  expect tab.browser_messages().is_empty() and warnings(tab).is_empty()
+  expect kept(tab) == Plate.moth.sketch().to_slide()
 }
