@@ -7,6 +7,8 @@ import ./artist
 import ./cabinet { BrowserDrawer, Drawer }
 import ./drying_line { DryingLine }
 import ./easel { Easel }
+import ./kept_prints
+import ./kept_slide
 import ./lamp_panel { LampPanel }
 import ./leaving
 import ./microscope_panel { MicroscopePanel }
@@ -18,6 +20,9 @@ import ./studio
 const config = site.Config { wasm: ["site/src/darkroom"] }
 
 with GpuWait = ShaderWait {}, Drawer = BrowserDrawer {}
+
+// No other code can write over what's kept, and so go round kept_slide's claims.
+claim never uses Storage.set_file except [kept_slide.fetch, kept_prints.keep, cabinet.remove]
 
 type Shortcut = undo | redo
 

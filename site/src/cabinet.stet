@@ -14,6 +14,11 @@ pub data BrowserDrawer {}
 
 pub BrowserDrawer is Drawer {
   fn read(self, key: Str) -> Drawer.read {
+    claim if result is :missing { Storage.get_file(key) returned :missing }
+    claim if result is :found(sealed) {
+      last Files.read_bytes returned some(whole) and whole == sealed
+    }
+
     match await Storage.get_file(key) {
       :found(file) => :found(await Files.read_bytes(file) else return :cant_open)
       :missing => :missing

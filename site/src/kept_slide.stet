@@ -6,16 +6,20 @@ import ./slide { Slide }
 
 const key = cabinet.folder + "slide"
 
-var is_fetched = false
-
 // A stroke changes the slide faster than it can be written, so only the latest one waits.
 var waiting: Slide? = none
+var is_writing = false
 var has_failed = false
 
-pub live is_at_risk = write.running or @has_failed
+pub live is_at_risk = @waiting is not none or @is_writing or @has_failed
 
 // It's none if there's no slide to bring back. Nothing is written until this has returned.
 pub fn fetch() -> Slide? {
+  // The kept slide is only written over once it has been read, or there's known to be none.
+  claim before write_changes() {
+    Drawer.read(key) returned :found(_) or Drawer.read(key) returned :missing
+  }
+
   found = match await Drawer.read(key) {
     :found(sealed) => unseal(sealed)
     :cant_open => unseal([])
@@ -28,7 +32,7 @@ pub fn fetch() -> Slide? {
 
   // A touch in the moment before the kept slide came back mustn't replace it.
   if found is not none { @waiting = none }
-  @is_fetched = true
+  write_changes()
   found
 }
 
@@ -41,22 +45,22 @@ fn unseal(sealed: [u8]) -> Slide? {
   none
 }
 
-pub fn keep(latest: Slide) {
-  @waiting = latest
-  write()
-}
+pub fn keep(latest: Slide) { @waiting = latest }
 
 // A slide that failed isn't tried again, since another tab may have kept a later one.
-action write() {
+action write_changes() {
   skip if running
 
-  await until @is_fetched
-  while @waiting.take() is some(latest) {
-    is_kept = await cabinet.put(key, bytes.encode(latest))
-    if not is_kept and not @has_failed {
-      cabinet.warn("Your slide couldn't be kept. The page will try again when you change it.")
-    }
+  loop {
+    await until @waiting is not none
+    while @waiting.take() is some(latest) {
+      @is_writing = true
+      is_kept = await cabinet.put(key, bytes.encode(latest))
+      if not is_kept and not @has_failed {
+        cabinet.warn("Your slide couldn't be kept. The page will try again when you change it.")
+      }
 
-    @has_failed = not is_kept
+      (@is_writing, @has_failed) = (false, not is_kept)
+    }
   }
 }
