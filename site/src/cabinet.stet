@@ -7,7 +7,7 @@ pub const folder = "cabinet/"
 // A test's browser never refuses to read, so reading is a port, which a test can have refuse. What
 // it finds is still sealed.
 pub port Drawer {
-  read(key: Str) within forever -> found(List<u8>) | missing | cant_look | cant_open
+  read(key: Str) within forever -> found(List<u8>) | missing | refused
 }
 
 pub data BrowserDrawer {}
@@ -20,9 +20,9 @@ pub BrowserDrawer is Drawer {
     }
 
     match await Storage.get_file(key) {
-      :found(file) => :found(await Files.read_bytes(file) else return :cant_open)
+      :found(file) => :found(await Files.read_bytes(file) else return :refused)
       :missing => :missing
-      :failed(_) => :cant_look
+      :failed(_) => :refused
     }
   }
 }

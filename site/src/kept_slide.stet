@@ -13,7 +13,8 @@ var has_failed = false
 
 pub live is_at_risk = @waiting is not none or @is_writing or @has_failed
 
-// It's none if there's no slide to bring back. Nothing is written until this has returned.
+// It's none if there's no slide to bring back. Nothing is written until this has returned, and
+// nothing at all if the browser wouldn't read.
 pub fn fetch() -> Slide? {
   // The kept slide is only written over once it has been read, or there's known to be none.
   claim before write_changes() {
@@ -22,11 +23,13 @@ pub fn fetch() -> Slide? {
 
   found = match await Drawer.read(key) {
     :found(sealed) => unseal(sealed)
-    :cant_open => unseal([])
     :missing => none
     else => {
-      cabinet.warn("This browser couldn't look for a slide from your last visit.")
-      none
+      cabinet.warn(
+        "This browser couldn't look for a slide from your last visit. "
+          + "Changes to the slide won't be kept until you reload."
+      )
+      return none
     }
   }
 

@@ -138,7 +138,7 @@ test "a slide that the browser won't read isn't replaced, and the page says so a
   tab = open_page()
   tab.click("Moth")
   moth = look_of_slide(tab)
-  Drawer.answer = each(Drawer.read.cant_look, :cant_open)
+  Drawer.answer = :refused
   reload(tab)
   said = warnings(tab)
 
