@@ -29,6 +29,15 @@ pub fn percent_on_bars_under(setting: Lamp) -> Int {
   room.percent_on_bars()
 }
 
+// Where the grains land, if Settle is pressed after a fresh dish has had 40 seconds of this light.
+pub fn paper_under(slide: Slide, setting: Lamp) -> List<Vec2> {
+  var room = open(1, slide)
+  room.expose(setting, 40)
+  room.obey(:settle)
+  while room.dish.swimmers.any(swimmer => swimmer.is_sinking) { room.expose(setting, 1) }
+  room.dish.settled.map(grain => grain.at)
+}
+
 test "a steady lamp develops the slide, fast flicker blurs it, and it comes back" {
   set_time_limit(120s)
   var room = open(1, bars())

@@ -1,4 +1,6 @@
-import ./darkroom { percent_on_bars_under }
+import shading { vec2 }
+import ./darkroom { paper_under, percent_on_bars_under }
+import ./slide { Slide, distance_to_line }
 
 type Outcome = picture | washed_out | negative
 
@@ -22,4 +24,47 @@ test "at every notch of Brightness, the note foretells what the cells make of a 
     expect (setting, foretold_by(forecast(setting)))
       == (setting, outcome(percent_on_bars_under(setting)))
   }
+}
+
+// Draws an L with the brush as it comes, and prints it. Returns how far each grain is from the L's
+// middle line.
+fn print_an_l(setting: Lamp) -> List<F32> {
+  (top, corner, toe) = (vec2(70, 50), vec2(70, 140), vec2(130, 140))
+  var drawn = Slide.smoked()
+  for end in [top, toe] { drawn.stroke(corner, end, 3) }
+  paper_under(drawn, setting)
+    .map(at => min(distance_to_line(at, top, corner), distance_to_line(at, corner, toe)))
+}
+
+fn count_far(distances: [F32]) -> Int { distances.count(distance => distance > 15) }
+
+test "at ×4.0 and ×4.8 an L prints on bare paper, and the note speaks of edges" {
+  set_time_limit(10m)
+  setting = Lamp { stops: each(2.0, 2.25) }
+  expect count_far(print_an_l(setting)) < 100
+  expect not forecast(setting).contains("negative") and forecast(setting).contains("edges")
+}
+
+test "at ×8.0 the note promises a negative, and the paper round an L is green" {
+  set_time_limit(10m)
+  setting = Lamp { stops: 3 }
+  expect forecast(setting).contains("negative") and count_far(print_an_l(setting)) > 10_000
+}
+
+fn grains_under_clear_glass(setting: Lamp) -> Int {
+  paper_under(Slide.smoked().inverted(), setting).size
+}
+
+test "for three notches below ×0.5 clear glass feeds the cells, and the note says that it barely does" {
+  set_time_limit(10m)
+  setting = Lamp { stops: each(-1.25, -1.5, -1.75) }
+  expect grains_under_clear_glass(setting) > 8000
+  expect forecast(setting).contains("barely enough") and not forecast(setting).contains("Nobody")
+}
+
+test "at the lowest notch not even clear glass feeds a cell, and the note says so" {
+  set_time_limit(10m)
+  setting = Lamp { stops: lamp.fewest_stops }
+  expect forecast(setting).contains("Nobody gets enough to eat")
+  expect grains_under_clear_glass(setting) == 0
 }
