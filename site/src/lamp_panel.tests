@@ -2,6 +2,12 @@ import shading { vec2 }
 import ./darkroom { paper_under, percent_on_bars_under }
 import ./slide { Slide, distance_to_line }
 
+// A steady lamp at each notch of Brightness.
+fn notches() -> List<Lamp> {
+  count = ((lamp.most_stops - lamp.fewest_stops) * 4).to_int_clamped() + 1
+  List.filled_by(count, notch => Lamp { stops: lamp.fewest_stops + F64(notch) / 4 })
+}
+
 type Outcome = picture | washed_out | negative
 
 // The bars cover a quarter of the slide, so a picture has twice its share of cells on them, and a
@@ -19,8 +25,7 @@ fn foretold_by(note: Str) -> Outcome {
 
 test "at every notch of Brightness, the note foretells what the cells make of a slide" {
   set_time_limit(40m)
-  for notch in 0..=((lamp.most_stops - lamp.fewest_stops) * 4).to_int_clamped() {
-    setting = Lamp { stops: lamp.fewest_stops + F64(notch) / 4 }
+  for setting in notches() {
     expect (setting, foretold_by(forecast(setting)))
       == (setting, outcome(percent_on_bars_under(setting)))
   }
@@ -67,4 +72,29 @@ test "at the lowest notch not even clear glass feeds a cell, and the note says s
   setting = Lamp { stops: lamp.fewest_stops }
   expect forecast(setting).contains("Nobody gets enough to eat")
   expect grains_under_clear_glass(setting) == 0
+}
+
+// A note that this doesn't know agrees with no paper.
+fn agrees_with_paper(note: Str, distances: [F32]) -> Bool {
+  grains = distances.size
+  if note.contains("Nobody gets enough to eat") { return grains == 0 }
+  if grains == 0 { return false }
+
+  // The brush reaches three spots from the middle line. The usual lamp gives about 2,600 grains.
+  percent_on = 100 * distances.count(distance => distance <= 3) / grains
+  percent_far = 100 * count_far(distances) / grains
+  if note.contains("barely enough") { return percent_on >= 80 and grains < 400 }
+  if note.contains("Comfortable") or note.contains("Harsh") {
+    return percent_on >= 80 and grains >= 400
+  }
+
+  if note.contains("washes out") { return 33 <= percent_on < 80 and percent_far == 0 }
+  if note.contains("edges") { return percent_on < 33 and percent_far == 0 }
+  note.contains("negative") and percent_on < 5 and percent_far >= 50
+}
+
+test "at every notch of Brightness, a steady lamp's note agrees with what Settle puts on the paper" {
+  set_time_limit(40m)
+  expect notches().filter(setting => not agrees_with_paper(forecast(setting), print_an_l(setting)))
+    == []
 }
