@@ -193,16 +193,22 @@ test "a fierce lamp drives the cells out of the light, and feeds those under the
   expect under_soot.g > max(under_soot.r, under_soot.b) + 20
 }
 
-test "from ×2.0 through ×3.4, the lamp's note warns that the picture washes out" {
+test "the lamp's note follows Brightness, and from ×2.0 through ×3.4 warns of a washed-out picture" {
   set_time_limit(5m)
   tab = open_page()
   for (stops, shown, note) in [
+    ("-2", "×0.3", "Nobody gets enough to eat"),
+    ("-1.75", "×0.3", "The light is barely enough"),
+    ("-1.25", "×0.4", "The light is barely enough"),
+    ("-1", "×0.5", "Comfortable."),
     ("0.75", "×1.7", "Harsh."),
     ("1", "×2.0", "The picture washes out"),
     ("1.25", "×2.4", "The picture washes out"),
     ("1.5", "×2.8", "The picture washes out"),
     ("1.75", "×3.4", "The picture washes out"),
-    ("2", "×4.0", "Fierce."),
+    ("2", "×4.0", "crowd along the edges"),
+    ("2.25", "×4.8", "crowd along the edges"),
+    ("2.5", "×5.7", "Fierce."),
   ] {
     tab.type("Brightness", stops)
     expect tab.texts(css("#brightness-value")) == [shown] and tab.has_text(css("#forecast"), note)

@@ -56,8 +56,12 @@ fn forecast(setting: Lamp) -> Str {
     return "Too fast. The cells mistake flicker for direction, and bolt."
   }
 
-  if setting.stops >= 2 {
+  if setting.stops >= 2.5 {
     return "Fierce. The cells hide under the soot, and make a negative."
+  }
+
+  if setting.stops >= 2 {
+    return "Glaring. The cells crowd along the edges of the drawing."
   }
 
   if setting.stops >= 1 {
@@ -68,9 +72,11 @@ fn forecast(setting: Lamp) -> Str {
     return "Harsh. Cells turn gold, and dive behind their neighbors."
   }
 
-  if setting.stops < -1 {
+  if setting.stops == lamp.fewest_stops {
     return "Dim. Nobody gets enough to eat, so nobody stays for long."
   }
+
+  if setting.stops < -1 { return "Dim. The light is barely enough to feed the cells." }
 
   if setting.hertz > 0 {
     return "A slow pulse. The cells can keep up, and the picture breathes."

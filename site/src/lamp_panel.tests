@@ -8,19 +8,19 @@ fn notches() -> List<Lamp> {
   List.filled_by(count, notch => Lamp { stops: lamp.fewest_stops + F64(notch) / 4 })
 }
 
-type Outcome = picture | washed_out | negative
+type Outcome = picture | washed_out | driven_off
 
-// The bars cover a quarter of the slide, so a picture has twice its share of cells on them, and a
-// negative has under half of its share.
+// The bars cover a quarter of the slide, so a picture has twice its share of cells on them. A
+// negative has under half of its share, and so do cells that crowd beside such narrow bars.
 table outcome(percent_on_bars: Int) -> Outcome {
-  0..=11  => :negative
+  0..=11  => :driven_off
   12..=49 => :washed_out
   else    => :picture
 }
 
 fn foretold_by(note: Str) -> Outcome {
   if note.contains("washes out") { return :washed_out }
-  if note.contains("negative") { :negative } else { :picture }
+  if note.contains("negative") or note.contains("edges") { :driven_off } else { :picture }
 }
 
 test "at every notch of Brightness, the note foretells what the cells make of a slide" {
