@@ -178,3 +178,7 @@ pub fn captions(tab: BrowserTab) -> List<Text> {
 pub fn caption(number: Int, cells: Int) -> Text {
   "No. {number}: {cells.with_commas()} cells on paper"
 }
+
+pub fn says_none_sank(tab: BrowserTab) -> Bool {
+  tab.has_text(css("body"), "No cell sank. Only fed cells settle.")
+}
