@@ -1,6 +1,7 @@
 // What the page says of a Settle that sinks no cell.
-import test_tabs { BrowserTab, css, wait }
-import ./visit { figures, open_page, says_none_sank }
+import codec
+import test_tabs { BrowserTab, becomes_true, css, wait }
+import ./visit { choose_photo, drag_across, figures, open_page, open_water, says_none_sank }
 
 with test_tabs
 
@@ -34,4 +35,72 @@ test "under a Blank slide, Settle sinks no cell and the page says so" {
   tab.click("Blank")
   settle_fresh_dish(tab)
   expect says_none_sank(tab) and figures(tab) == [48_000, 0, 48_000]
+}
+
+test "it goes by the latest Settle, whatever earlier ones have left sinking, landing or settled" {
+  set_time_limit(10m)
+  tab = open_page()
+  for button in ["Blank", "Invert"] { tab.click(button) }
+  wait(2s)
+
+  // These all wait for one tick. The first sinks a third of the dish, and the last finds none left.
+  for _ in 0..40 { tab.click("Settle") }
+  for _ in 0..6 {
+    wait(1s)
+    expect says_none_sank(tab)
+    tab.click("Settle")
+  }
+
+  wait(200ms)
+  expect says_none_sank(tab) and figures(tab) == [0, 48_000, 48_000]
+  tab.click("Pour")
+  drag_across(tab, "#dish", open_water, open_water)
+  wait(3s)
+  tab.click("Settle")
+  expect not becomes_true(6s, () => says_none_sank(tab)) and figures(tab)[1] > 48_000
+}
+
+// The cells have been in the dark, and have only just been given a slide that can be printed.
+fn open_with_hungry_cells() -> BrowserTab {
+  tab = open_page()
+  tab.click("Blank")
+  wait(2s)
+  tab.click("Moth")
+  tab
+}
+
+test "it's said even if the Settle had to wait for the GPU, and is taken back by the next press" {
+  set_time_limit(10m)
+  next = each("Settle", "Fresh dish", "Print in tones", "Watch the artist")
+  tab = open_with_hungry_cells()
+  tab.lose_gpu(missing_for: 1s)
+  for button in ["Settle", "Fresh dish"] { tab.click(button) }
+  expect not says_none_sank(tab)
+  wait(4s)
+  expect says_none_sank(tab)
+  tab.click(next)
+  expect not says_none_sank(tab)
+}
+
+test "it's never said of the Settles within a print in tones" {
+  set_time_limit(10m)
+  tab = open_with_hungry_cells()
+  for button in ["Settle", "Print in tones"] { tab.click(button) }
+  wait(19s)
+  expect says_none_sank(tab)
+
+  // The print's first Settles come as its pinholes open, when no cell has fed yet.
+  wait(2s)
+  expect not becomes_true(10s, () => says_none_sank(tab)) and tab.is_visible("Stop")
+}
+
+// A PNG of white on a transparent ground, which loads as whole soot.
+const white_drawing = "iVBORw0KGgoAAAANSUhEUgAAAAIAAAACCAQAAADYv8WvAAAAEElEQVR42mP4/58BBP7/BwAT9gP9AbpX4wAAAABJRU5ErkJggg=="
+
+test "it's never said of the artist's Settles, even one that sinks no cell" {
+  set_time_limit(10m)
+  tab = open_page()
+  choose_photo(tab, codec.from_base64(white_drawing) else panic("it's base64"))
+  expect becomes_true(35s, () => tab.has_text(css("#remark"), "sink to the paper"))
+  expect not becomes_true(5s, () => says_none_sank(tab)) and figures(tab) == [48_000, 0, 48_000]
 }
