@@ -42,6 +42,7 @@ canvas { display: block; width: 100%; }
 .beside { display: grid; grid-template-columns: 57% 1fr; gap: 0.6rem; align-items: center; }
 .actions { display: grid; gap: 0.4rem; }
 .actions button { justify-content: start; }
+.actions .news { color: var(--lamp); }
 
 .plates { display: flex; gap: 0.25rem; }
 .plates button { flex: auto; padding-inline: 0.3rem; }

@@ -19,6 +19,7 @@ var has_looked = false
 
 pub fn start() {
   studio.stop_toning()
+  studio.forget_empty_settle()
   @is_working = true
 }
 
@@ -105,7 +106,7 @@ fn show_pouring() {
   @remark = "More cells can be poured in at any time."
   @place = spots.center
   for _ in 0..40 {
-    studio.order(:pour(spots.center))
+    studio.order(:artist, :pour(spots.center))
     await wait_ticks(3)
   }
 
@@ -133,7 +134,7 @@ fn stir() {
   for tick in 0..4 * ticks_per_second {
     along = F32(tick) / (4 * ticks_per_second)
     next = spots.center + direction(along * 2 * tau) * (75 - along * 60)
-    studio.order(:stir(@place else next, next))
+    studio.order(:artist, :stir(@place else next, next))
     @place = next
     await wait_ticks(1)
   }
@@ -142,7 +143,7 @@ fn stir() {
 }
 
 fn settle(words: Str) {
-  studio.order(:settle)
+  studio.order(:artist, :settle)
   await say(words, 6)
 }
 

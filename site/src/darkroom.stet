@@ -94,6 +94,10 @@ export fn Darkroom.obey(edit self, order: Order) {
   }
 }
 
+export fn Darkroom.count_sinking(self) -> Size {
+  @dish.swimmers.count(swimmer => swimmer.is_sinking)
+}
+
 // This comes before each tick. It returns whether a print in tones wants the order to Settle, which
 // is its only way to sink a cell.
 export fn Darkroom.tend_print(edit self) -> Bool {

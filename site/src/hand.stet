@@ -49,7 +49,7 @@ task keep_pouring {
 
   loop {
     await sleep(50ms)
-    if @place is some(at) { studio.order(:pour(at)) }
+    if @place is some(at) { studio.order(:visitor, :pour(at)) }
   }
 }
 
@@ -102,8 +102,8 @@ fn put_down(grip: Grip, at: Vec2) {
   if @tool != :follow { artist.step_aside() }
   (@pressing, @place, @has_painted) = (grip, at, false)
   match @tool {
-    :pour => studio.order(:pour(at))
-    :follow => studio.order(:follow(at))
+    :pour => studio.order(:visitor, :pour(at))
+    :follow => studio.order(:visitor, :follow(at))
     :wipe | :soot | :stir => {}
   }
 
@@ -133,7 +133,7 @@ fn drag(from: Vec2, to: Vec2) {
   match @tool {
     :wipe => paint(from, to, 1)
     :soot => paint(from, to, 0)
-    :stir => studio.order(:stir(from, to))
+    :stir => studio.order(:visitor, :stir(from, to))
     :pour | :follow => {}
   }
 }

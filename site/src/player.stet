@@ -36,12 +36,14 @@ pub fn slow_down(is_slow: Bool) { @is_slow = is_slow }
 // Hangs up the print once the last sinking cell has landed, and starts a fresh dish.
 pub fn hang_up_print() {
   studio.stop_toning()
+  studio.forget_empty_settle()
   @is_hanging = true
 }
 
 // Any print that's in the dish is hung up first, and stays whoever's it was.
 pub fn ask_for_fresh_dish() {
   studio.stop_toning()
+  studio.forget_empty_settle()
   if studio.has_print { hang_up_print() }
   @is_fresh_dish_due = true
 }

@@ -30,6 +30,8 @@ pub view PrintPanel() {
         <small class="muted" role="status">
           if player.is_hanging and studio.is_settling {
             "Waiting for the last cells to land."
+          } else if studio.was_settle_empty {
+            <span class="news">"No cell sank. Only fed cells settle."</span>
           } else {
             "A third of the fed cells sink each time."
           }
@@ -44,7 +46,8 @@ pub view PrintPanel() {
 fn settle() {
   studio.stop_toning()
   studio.set_printer(:visitor)
-  studio.order(:settle)
+  studio.forget_empty_settle()
+  studio.order(:visitor, :settle)
 }
 
 fn hang_up() {

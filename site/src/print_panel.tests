@@ -58,6 +58,11 @@ test "it goes by the latest Settle, whatever earlier ones have left sinking, lan
   wait(3s)
   tab.click("Settle")
   expect not becomes_true(6s, () => says_none_sank(tab)) and figures(tab)[1] > 48_000
+
+  for _ in 0..40 { tab.click("Settle") }
+  expect becomes_true(1s, () => says_none_sank(tab))
+  tab.click("Hang up")
+  expect not becomes_true(6s, () => says_none_sank(tab))
 }
 
 // The cells have been in the dark, and have only just been given a slide that can be printed.

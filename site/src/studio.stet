@@ -28,22 +28,25 @@ pub type Toning = idle | running(percent_done: Int) | finished
 pub var toning = Toning.idle
 pub live is_toning = @toning is :running(_)
 
+// Whether the visitor's Settle sank no cell, until that's old news.
+pub var was_settle_empty = false
+
 // The cell that the microscope is following.
 pub var subject: Cell? = none
 
 // These wait for the next tick.
-var orders = List<Order>()
+var orders = List<(Maker, Order)>()
 var projected_version = 0
 
 // Whether more cells are on their way to the paper.
-pub live is_settling = @census.sinking > 0 or @orders.any(next => next is :settle)
+pub live is_settling = @census.sinking > 0 or @orders.any(((_, next)) => next is :settle)
 
 // Blank paper is no print, unless cells are on their way to it.
 pub live has_print = @census.settled > 0 or @is_settling
 
 // The swimmers that aren't sinking. A Settle counts from its press, since the next tick is a long
 // way off if the GPU is lost.
-pub live afloat = @census.afloat_after(@orders.count(next => next is :settle))
+pub live afloat = @census.afloat_after(@orders.count(((_, next)) => next is :settle))
 
 task bring_back_slide {
   if await kept_slide.fetch() is some(kept) {
@@ -58,10 +61,14 @@ pub fn advance(edit room: Darkroom, ticks: Int, grains_drawn: Size) -> Snapshot 
     @projected_version = @drawing.version
   }
 
-  for next in @orders { room.obey(next) }
+  for (maker, next) in @orders { carry_out(edit room, maker, next) }
   @orders.clear()
   for _ in 0..ticks {
-    if room.tend_print() { room.obey(:settle) }
+    if room.tend_print() {
+      room.obey(:settle)
+      forget_empty_settle()
+    }
+
     room.tick(@setting)
   }
 
@@ -77,11 +84,21 @@ pub fn advance(edit room: Darkroom, ticks: Int, grains_drawn: Size) -> Snapshot 
   latest
 }
 
+fn carry_out(edit room: Darkroom, maker: Maker, next: Order) {
+  if next is not :settle { return room.obey(next) }
+
+  sinking_before = room.count_sinking()
+  room.obey(next)
+  @was_settle_empty = maker == :visitor and room.count_sinking() == sinking_before
+}
+
+pub fn forget_empty_settle() { @was_settle_empty = false }
+
 fn forget_blank_print() {
   if not @has_print and not @is_toning { set_printer(:artist) }
 }
 
-pub fn order(next: Order) { @orders.push(next) }
+pub fn order(maker: Maker, next: Order) { @orders.push((maker, next)) }
 
 pub fn cancel_orders() { @orders.clear() }
 
@@ -94,7 +111,8 @@ pub fn start_toning(polarity: Polarity) {
   claim identical((@drawing, @setting), old (@drawing, @setting))
   claim kept_slide.keep never called
 
-  order(:print_in_tones(@drawing.slide, polarity))
+  forget_empty_settle()
+  order(:visitor, :print_in_tones(@drawing.slide, polarity))
   (@printer, @toning) = (:visitor, :running(0))
 }
 
@@ -104,7 +122,7 @@ pub fn stop_toning() {
 
   if not @is_toning { return }
 
-  order(:stop_printing)
+  order(:visitor, :stop_printing)
   @toning = :idle
   forget_blank_print()
 }
