@@ -1,6 +1,8 @@
 import shading { vec2 }
+import test_tabs { BrowserTab, becomes_true, css, wait }
 import ./darkroom { paper_under, percent_on_bars_under }
 import ./slide { Slide, distance_to_line }
+import ./visit { open_page }
 
 // A steady lamp at each notch of Brightness.
 fn notches() -> List<Lamp> {
@@ -97,4 +99,28 @@ test "at every notch of Brightness, a steady lamp's note agrees with what Settle
   set_time_limit(40m)
   expect notches().filter(setting => not agrees_with_paper(forecast(setting), print_an_l(setting)))
     == []
+}
+
+fn dials(tab: BrowserTab) -> List<Text> { tab.texts(css(".dial span")) }
+
+test "taking over by Brightness steadies the lamp, and after that each dial leaves the other alone"
+    with test_tabs {
+  set_time_limit(5m)
+  tab = open_page()
+  wait(15s)
+  expect dials(tab) == ["×1.0", "2.5 a second"]
+  tab.press_in("Brightness", "right")
+  expect dials(tab) == ["×1.2", "steady"] and tab.value("Flicker") == "0"
+  tab.type("Flicker", "2")
+  expect dials(tab) == ["×1.2", "2.0 a second"]
+  tab.press_in("Brightness", "right")
+  expect dials(tab) == ["×1.4", "2.0 a second"]
+}
+
+test "taking over by Flicker brings Brightness back to ×1.0" with test_tabs {
+  set_time_limit(40m)
+  tab = open_page()
+  expect becomes_true(5m, () => dials(tab) == ["×5.7", "steady"])
+  tab.type("Flicker", "0.5")
+  expect dials(tab) == ["×1.0", "0.5 a second"] and tab.value("Brightness") == "0"
 }
