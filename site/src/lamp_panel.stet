@@ -47,19 +47,16 @@ fn turn_brightness(stops: Stops) {
   spec hertz = if old artist.is_working { 0.0 } else { old studio.setting.hertz }
   claim studio.setting == Lamp { stops, hertz } and not artist.is_working
 
-  adjust(Lamp { ..studio.setting, stops })
+  artist.step_aside()
+  studio.set_lamp(Lamp { ..studio.setting, stops })
 }
 
 fn turn_flicker(hertz: Hertz) {
   spec stops = if old artist.is_working { 0.0 } else { old studio.setting.stops }
   claim studio.setting == Lamp { stops, hertz } and not artist.is_working
 
-  adjust(Lamp { ..studio.setting, hertz })
-}
-
-fn adjust(next: Lamp) {
   artist.step_aside()
-  studio.set_lamp(next)
+  studio.set_lamp(Lamp { ..studio.setting, hertz })
 }
 
 fn rate(hertz: F64) -> Text {
