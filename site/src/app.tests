@@ -1,6 +1,6 @@
 import math { tau }
 import shading { Rgb, Vec2, vec2 }
-import test_tabs { BrowserTab, becomes_true, css, open_tab, wait }
+import test_tabs { BoundingBox, BrowserTab, becomes_true, css, open_tab, wait }
 import ./hand { Tool }
 import ./visit {
   color_in, color_near, colors_in, drag_across, drag_by_keys, fed_cells_in, is_dark, is_lamplit,
@@ -563,4 +563,42 @@ test "on a phone, nothing is too wide, and the dish stays in view" {
   expect not tab.overflows_horizontally(css("html"))
   tab.click("Slow motion")
   expect tab.bounding_box(css("#dish")).y >= 0
+}
+
+fn is_in_window(box: BoundingBox, width: Int, height: Int) -> Bool {
+  box.x >= 0
+    and box.y >= 0
+    and box.x + box.width <= F64(width)
+    and box.y + box.height <= F64(height)
+}
+
+// Tabs from Moth down to Slow motion, and goes back up to the dish. Returns the controls that were
+// out of the window or under the dish when they had the focus.
+fn hidden_with_focus(tab: BrowserTab, width: Int, height: Int) -> List<Text> {
+  var hidden = List<Text>()
+  tab.resize(width, height)
+  tab.focus("Moth")
+  for (key, last) in [("tab", "Slow motion"), ("shift+tab", "Watch the artist")] {
+    while not tab.is_focused(last) {
+      tab.press(key)
+      box = tab.bounding_box(css(":focus"))
+      if not is_in_window(box, width, height) or box.overlaps(tab.bounding_box(css(".dish"))) {
+        hidden.push(tab.name_of(css(":focus")))
+      }
+    }
+  }
+
+  hidden
+}
+
+test "in a narrow window, the focus is never under the dish, and the dish stays in view" {
+  set_time_limit(5m)
+  tab = open_page()
+  tab.click("Moth")
+  for (width, height) in [(390, 800), (600, 900), (640, 400)] {
+    expect (width, hidden_with_focus(tab, width, height)) == (width, [])
+    tab.scroll_by(css(".caption"), 0, 10_000)
+    expect is_in_window(tab.bounding_box(css("#slice")), width, height)
+    expect is_in_window(tab.bounding_box(css("#dish")), width, height)
+  }
 }
