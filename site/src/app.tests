@@ -5,7 +5,8 @@ import ./hand { Tool }
 import ./visit {
   color_in, color_near, colors_in, drag_across, drag_by_keys, fed_cells_in, is_dark, is_lamplit,
   is_pale, is_leaf_green, is_paper, is_printed, open_page, point_at_place, redraw, reload,
-  redraw_on_new_gpu, figures, lens, choose_photo, ferns_stalk, ferns_heart, open_water,
+  hang_a_print, redraw_on_new_gpu, figures, lens, choose_photo, ferns_stalk, ferns_heart,
+  open_water,
 }
 
 with test_tabs
@@ -600,5 +601,19 @@ test "in a narrow window, the focus is never under the dish, and the dish stays 
     tab.scroll_by(css(".caption"), 0, 10_000)
     expect is_in_window(tab.bounding_box(css("#slice")), width, height)
     expect is_in_window(tab.bounding_box(css("#dish")), width, height)
+  }
+}
+
+// The widths run from the least that the page needs, to the most at which it has one column.
+test "in one column of any shape, each control can be seen while it has the focus" {
+  set_time_limit(20m)
+  tab = open_page()
+  _ = hang_a_print(tab)
+  for button in ["Moth", "Eye", "Undo"] { tab.click(button) }
+  for width in [330, 480, 640] {
+    for height in [320, 600, 1200] {
+      expect (width, height, hidden_with_focus(tab, width, height)) == (width, height, [])
+      expect not tab.overflows_horizontally(css("html"))
+    }
   }
 }
