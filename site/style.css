@@ -118,10 +118,15 @@ dialog.viewer { width: min(92vw, 100dvh - 8rem); max-width: none; }
 
 /* On a phone, the dish stays in view while the controls scroll under it. */
 @media (max-width: 40rem) {
+  :root { --dish-size: min(100vw, 46dvh); }
+
+  /* The browser then scrolls whatever gets the focus clear of the dish, with room for its ring. */
+  html { scroll-padding: calc(var(--dish-size) + 0.5rem) 0 0.5rem; }
+
   .darkroom { display: flex; flex-direction: column; padding: 1rem; }
   .easel { display: contents; }
   .dish { position: sticky; top: 0; z-index: 1; width: auto; margin-inline: -1rem; background: var(--bench); }
-  .dish .surface { width: min(100%, 46dvh); margin-inline: auto; }
+  .dish .surface { width: min(100%, var(--dish-size)); margin-inline: auto; }
   .caption { min-height: 4.5rem; align-content: center; }
   .viewer p { flex-basis: 100%; }
   .tools button { padding-inline: 0.4rem; }
