@@ -1,12 +1,13 @@
 import math { tau }
-import shading { Rgb, Vec2, vec2 }
+import shading { Rgb, vec2 }
 import test_tabs { BoundingBox, BrowserTab, becomes_true, css, open_tab, wait }
 import ./hand { Tool }
 import ./visit {
-  color_in, color_near, colors_in, drag_across, drag_by_keys, fed_cells_in, is_dark, is_lamplit,
-  is_pale, is_leaf_green, is_paper, is_printed, open_page, point_at_place, redraw, reload,
-  hang_a_print, redraw_on_new_gpu, figures, lens, choose_photo, ferns_stalk, ferns_heart,
-  open_water,
+  all_swimming, caption, captions, choose_photo, color_in, color_near, colors_in, dials,
+  drag_across, drag_by_keys, expect_fern_on_saved_print, fed_cells_in, ferns_heart, ferns_stalk,
+  figures, hang_a_print, is_dark, is_lamplit, is_leaf_green, is_pale, is_paper, is_printed, lens,
+  open_page, open_water, point_at_place, pour_a_drop, prints_on_line, redraw, redraw_on_new_gpu,
+  reload, settle_after, settle_fed_cells,
 }
 
 with test_tabs
@@ -175,14 +176,14 @@ test "Redo brings back what was undone, until the slide is changed in another wa
 test "a fierce lamp drives the cells out of the light, and feeds those under the soot" {
   set_time_limit(5m)
   tab = open_page()
-  expect tab.texts(css(".dial span")) == ["×1.0", "steady"]
+  expect dials(tab) == ["×1.0", "steady"]
   tab.type("Flicker", "2.5")
   expect tab.has_text(css("#forecast"), "Too fast.")
-  expect tab.texts(css(".dial span")) == ["×1.0", "2.5 a second"]
+  expect dials(tab) == ["×1.0", "2.5 a second"]
   tab.type("Flicker", "0")
   tab.type("Brightness", "4")
   expect tab.has_text(css("#forecast"), "Fierce.")
-  expect tab.texts(css(".dial span")) == ["×16.0", "steady"]
+  expect dials(tab) == ["×16.0", "steady"]
   wait(4s)
   redraw(tab)
   expect is_lamplit(color_near(tab, "#dish", ferns_stalk))
@@ -234,10 +235,10 @@ test "settled cells make a print, which outlasts the slide and the GPU" {
   expect color_near(tab, "#dish", ferns_stalk).r > color_near(tab, "#dish", open_water).r + 10
   expect is_printed(color_near(tab, "#print", ferns_stalk))
   expect is_paper(color_near(tab, "#print", open_water))
-  [swimming, settled, poured] = figures(tab) else panic("there are three figures")
+  [swimming, on_paper, poured] = figures(tab) else panic("there are three figures")
   (bar, its_part) = (tab.bounding_box(css(".census")), tab.bounding_box(css(".census .settled")))
-  expect (its_part.width / bar.width - F64(settled) / 48_000).abs() < 0.01
-  expect settled > 5000 and swimming + settled == 48_000 and poured == 48_000
+  expect (its_part.width / bar.width - F64(on_paper) / 48_000).abs() < 0.01
+  expect on_paper > 5000 and swimming + on_paper == 48_000 and poured == 48_000
 }
 
 test "cells are poured where the pointer is held, until the dish is full" {
@@ -268,8 +269,7 @@ test "the rod drags fed cells out into the dark" {
 test "whenever the GPU goes and comes back, the same dish swims on and is drawn" {
   set_time_limit(5m)
   tab = open_page()
-  tab.click("Pour")
-  drag_across(tab, "#dish", open_water, open_water)
+  pour_a_drop(tab)
   waits_after_losses: [[Duration]] = [[100ms], [3s], [3s, 100ms], [3s, 3s]]
   for is_hidden in [false, true] {
     for gaps in waits_after_losses {
@@ -396,24 +396,15 @@ test "the pear is a sixth ready-made slide, and all six fit on the shelf" {
   expect across_belly[0] > across_belly[1] + 30 and across_belly[1] > across_belly[2] + 15
 }
 
-// Feeds all 48,000 cells, and lets every one of them settle.
-fn sink_every_cell(tab: BrowserTab) {
-  tab.click("Blank")
-  tab.click("Invert")
-  wait(2s)
-  for _ in 0..40 { tab.click("Settle") }
-}
-
 test "every cell can settle, and more can then be poured in" {
   set_time_limit(5m)
   tab = open_page()
-  sink_every_cell(tab)
+  settle_fed_cells(tab)
   wait(6s)
   redraw(tab)
   expect figures(tab) == [0, 48_000, 48_000] and tab.is_visible("No cell is swimming.")
   expect is_lamplit(color_near(tab, "#dish", open_water))
-  tab.click("Pour")
-  drag_across(tab, "#dish", open_water, open_water)
+  pour_a_drop(tab)
   redraw(tab)
   expect figures(tab) == [300, 48_000, 48_300] and not tab.is_visible("No cell is swimming.")
 }
@@ -430,43 +421,28 @@ test "a print that's hung up can be looked at and saved, and the dish starts afr
   set_time_limit(5m)
   tab = open_page()
   expect tab.is_disabled("Hang up")
-  wait(4s)
-  tab.click("Settle")
-  wait(6s)
-  settled = figures(tab)[1]
+  cells = settle_after(tab, 4s)
   redraw_on_new_gpu(tab)
   tab.set_gpu_drawing(true)
   tab.click("Hang up")
-  expect becomes_true(10s, () => figures(tab) == [48_000, 0, 48_000])
+  expect becomes_true(10s, () => figures(tab) == all_swimming)
   redraw(tab)
   expect is_paper(color_near(tab, "#print", ferns_stalk))
-  tab.click("Print 1")
-  expect tab.is_visible("No. 1: {settled.with_commas()} cells on paper")
-  tab.click("Save")
-  wait(1s)
-  [saved] = tab.downloads() else panic("one file was saved")
-  expect saved.name == "algae-print-1.png" and saved.body.starts_with([0x89, 'P', 'N', 'G'])
-
-  // Read back as a slide, the saved picture is dark where the fern was, and bright elsewhere.
-  tab.click("Close")
-  choose_photo(tab, saved.body)
-  redraw(tab)
-  expect color_near(tab, "#slide", ferns_stalk).r < 140
-  expect color_near(tab, "#slide", open_water).r > 220
+  expect captions(tab) == [caption(1, cells)]
+  expect_fern_on_saved_print(tab, 1)
 }
 
 fn expect_one_print_of_every_cell(tab: BrowserTab) {
-  expect becomes_true(10s, () => tab.count(css(".line img")) > 0)
+  expect becomes_true(10s, () => prints_on_line(tab) > 0)
   wait(500ms)
-  expect tab.count(css(".line img")) == 1 and figures(tab) == [48_000, 0, 48_000]
-  tab.click("Print 1")
-  expect tab.texts(css(".viewer p")) == ["No. 1: 48,000 cells on paper"]
+  expect prints_on_line(tab) == 1 and figures(tab) == all_swimming
+  expect captions(tab) == ["No. 1: 48,000 cells on paper"]
 }
 
 test "a print that's hung up as the first cells land gets those that were still sinking" {
   set_time_limit(5m)
   tab = open_page()
-  sink_every_cell(tab)
+  settle_fed_cells(tab)
   expect becomes_true(5s, () => tab.is_enabled("Hang up"))
   tab.click("Hang up")
   expect tab.is_visible("Waiting for the last cells to land.") and tab.is_disabled("Settle")
@@ -476,8 +452,8 @@ test "a print that's hung up as the first cells land gets those that were still 
 test "the artist hangs up the visitor's whole print, even if none of it has landed yet" {
   set_time_limit(5m)
   tab = open_page()
-  sink_every_cell(tab)
-  expect figures(tab) == [48_000, 0, 48_000]
+  settle_fed_cells(tab)
+  expect figures(tab) == all_swimming
   tab.click("Watch the artist")
   expect_one_print_of_every_cell(tab)
 }
@@ -492,14 +468,14 @@ test "the artist flickers the lamp, and steps aside when the visitor draws" {
 
   // By now, the artist would have let some cells settle.
   wait(20s)
-  expect figures(tab) == [48_000, 0, 48_000]
+  expect figures(tab) == all_swimming
 }
 
 test "left alone, the artist hangs up four prints and then stops" {
   set_time_limit(40m)
   tab = open_page()
   expect becomes_true(5m, () => tab.is_visible("Watch the artist"))
-  expect tab.count(css(".line img")) == 4 and tab.count(css("#keeping")) == 0
+  expect prints_on_line(tab) == 4 and tab.count(css("#keeping")) == 0
   expect figures(tab) == [60_000, 0, 60_000]
 }
 

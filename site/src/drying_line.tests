@@ -1,26 +1,10 @@
-import test_tabs { BrowserTab, becomes_true, css, wait }
+import test_tabs { becomes_true, css, wait }
 import ./visit {
-  caption, captions, hang_a_print, open_page, reload, warnings, figures, draw_an_l, look_of_slide,
+  caption, captions, draw_an_l, hang_a_print, look_of_slide, open_page, prints_on_line, reload,
+  saved_bytes, settle_after, take_down_print, warnings,
 }
 
 with test_tabs
-
-fn take_down_print(tab: BrowserTab, number: Int) {
-  tab.click("Print {number}")
-  tab.click("Take down")
-  tab.click("Take it down")
-}
-
-fn saved_bytes(tab: BrowserTab, number: Int) -> List<u8> {
-  before = tab.downloads().size
-  tab.click("Print {number}")
-  tab.click("Save")
-  expect becomes_true(2s, () => tab.downloads().size > before)
-  tab.click("Close")
-  saved = tab.downloads()[before]
-  expect saved.name == "algae-print-{number}.png" and saved.body.starts_with([0x89, 'P', 'N', 'G'])
-  saved.body
-}
 
 test "prints come back in order and unchanged, but for one that's taken down after a yes" {
   set_time_limit(20m)
@@ -50,14 +34,11 @@ test "a print that the visitor settled is theirs, even if the artist hangs it" {
   set_time_limit(20m)
   tab = open_page()
   tab.click("Take over")
-  wait(10s)
-  tab.click("Settle")
-  wait(6s)
-  settled = figures(tab)[1]
+  cells = settle_after(tab, 10s)
   tab.click("Watch the artist")
-  expect becomes_true(5s, () => tab.count(css(".line img")) == 1)
+  expect becomes_true(5s, () => prints_on_line(tab) == 1)
   reload(tab)
-  expect tab.browser_messages().is_empty() and captions(tab) == [caption(1, settled)]
+  expect tab.browser_messages().is_empty() and captions(tab) == [caption(1, cells)]
 }
 
 test "a print that the artist settled is the visitor's if they hang it" {
@@ -65,7 +46,7 @@ test "a print that the artist settled is the visitor's if they hang it" {
   tab = open_page()
   expect becomes_true(40s, () => tab.is_enabled("Hang up"))
   tab.click("Hang up")
-  expect becomes_true(10s, () => tab.count(css(".line img")) == 1)
+  expect becomes_true(10s, () => prints_on_line(tab) == 1)
   before = captions(tab)
   reload(tab)
   expect tab.browser_messages().is_empty() and captions(tab) == before
@@ -78,7 +59,7 @@ test "the artist's prints and slides last only for that visit, even after one of
   look = look_of_slide(tab)
   own = hang_a_print(tab)
   tab.click("Watch the artist")
-  expect becomes_true(3m, () => tab.count(css(".line img")) == 3)
+  expect becomes_true(3m, () => prints_on_line(tab) == 3)
   expect captions(tab).map(said => said.cut(':').0) == ["No. 3", "No. 2", "No. 1"]
   reload(tab)
   expect tab.browser_messages().is_empty()
@@ -96,7 +77,7 @@ test "two tabs keep each other's prints, under different numbers, and the later 
   // Both are waiting for their last cells, so they hang their prints at about the same moment.
   expect becomes_true(6s, () => first.is_enabled("Hang up") and second.is_enabled("Hang up"))
   for tab in [first, second] { tab.click("Hang up") }
-  expect becomes_true(10s, () => [first, second].all(tab => tab.count(css(".line img")) == 1))
+  expect becomes_true(10s, () => [first, second].all(tab => prints_on_line(tab) == 1))
   both = (captions(first) + captions(second)).sorted().reversed()
   expect both.map(said => said.cut(':').0) == ["No. 2", "No. 1"]
 

@@ -2,23 +2,17 @@
 import shading { vec2 }
 import test_tabs { BrowserTab, becomes_true, css, wait }
 import ./visit {
-  caption, captions, color_near, colors_in, drag_across, fed_cells_in, ferns_stalk, figures,
-  is_dark, is_paper, lens, look_of_slide, open_page, open_water, redraw, redraw_on_new_gpu, reload,
+  all_swimming, caption, captions, color_near, colors_in, dials, drag_across, fed_cells_in,
+  ferns_stalk, figures, is_dark, is_paper, lens, look_of_slide, open_page, open_water, pour_a_drop,
+  prints_on_line, redraw, redraw_on_new_gpu, reload, settle_after, settle_fed_cells, settled,
 }
 
 with test_tabs
-
-const fresh = [48_000, 0, 48_000]
 
 // The dish is replaced in one frame, and shown in the next.
 fn get_fresh_dish(tab: BrowserTab) {
   tab.click("Fresh dish")
   wait(200ms)
-}
-
-fn pour_a_drop(tab: BrowserTab) {
-  tab.click("Pour")
-  drag_across(tab, "#dish", open_water, open_water)
 }
 
 // With the widest brush, this clears about 50 spots across.
@@ -63,10 +57,10 @@ test "a full dish goes back to 48,000, and has room again" {
   drag_across(tab, "#dish", open_water, open_water, hold: 6s)
   expect figures(tab) == [80_000, 0, 80_000] and tab.has_text(css(".caption"), "The dish is full.")
   get_fresh_dish(tab)
-  expect figures(tab) == fresh and not tab.has_text(css(".caption"), "The dish is full.")
+  expect figures(tab) == all_swimming and not tab.has_text(css(".caption"), "The dish is full.")
   pour_a_drop(tab)
   wait(100ms)
-  expect figures(tab) == [48_300, 0, 48_300] and tab.count(css(".line img")) == 0
+  expect figures(tab) == [48_300, 0, 48_300] and prints_on_line(tab) == 0
 }
 
 test "by keyboard, it leaves the slide, Undo, Redo, the kept slide and every setting as they were" {
@@ -90,10 +84,10 @@ test "by keyboard, it leaves the slide, Undo, Redo, the kept slide and every set
   tab.press("tab")
   tab.press("space")
   wait(200ms)
-  expect tab.is_focused("Fresh dish") and tab.texts(css(".dial span")) == ["×2.0", "1.5 a second"]
+  expect tab.is_focused("Fresh dish") and dials(tab) == ["×2.0", "1.5 a second"]
   expect ["Stir", "Negative"].all(choice => tab.attribute(choice, "aria-pressed") == "true")
   expect tab.value("Brush") == "7" and tab.is_checked("Slow motion")
-  expect figures(tab) == fresh
+  expect figures(tab) == all_swimming
   expect tab.is_visible(css("#doing")) and (lens(tab) - vec2(96, 96)).length() < 2
   expect look_of_slide(tab) == pear and look_of_slide(open_page()) == pear
   tab.click("Redo")
@@ -111,7 +105,7 @@ test "the artist steps aside with a steady lamp, and nothing is kept" {
   expect tab.value("Flicker") == flicker
   get_fresh_dish(tab)
   expect tab.is_visible("Watch the artist") and look_of_slide(tab) == fern
-  expect tab.texts(css(".dial span")) == ["×1.0", "steady"] and tab.is_disabled("Undo")
+  expect dials(tab) == ["×1.0", "steady"] and tab.is_disabled("Undo")
   reload(tab)
   expect tab.browser_messages().is_empty() and tab.is_visible("Take over")
 }
@@ -126,7 +120,7 @@ test "a print in tones stops, the slide lights the dish again, and no cell settl
   get_fresh_dish(tab)
   redraw(tab)
   expect tab.is_enabled("Print in tones") and color_near(tab, "#dish", open_water).r > 120
-  expect not becomes_true(90s, () => figures(tab) != fresh)
+  expect not becomes_true(90s, () => figures(tab) != all_swimming)
   reload(tab)
   expect tab.browser_messages().is_empty() and captions(tab).is_empty()
 }
@@ -142,7 +136,7 @@ test "if it's pressed while the GPU is lost, the fresh dish comes once that's ba
   wait(3s)
   expect figures(tab) == [48_300, 0, 48_300] and tab.is_disabled("Settle")
   expect tab.is_disabled("Print in tones") and tab.has_text(css("#toning"), "on its way")
-  expect becomes_true(4s, () => figures(tab) == fresh)
+  expect becomes_true(4s, () => figures(tab) == all_swimming)
   expect tab.is_enabled("Settle") and tab.is_enabled("Print in tones")
 }
 
@@ -159,7 +153,7 @@ test "a drop and a stir that were still waiting for their tick don't reach the f
   wait(1s)
 
   // In these seven ticks, no cell can swim three spots.
-  expect figures(tab) == fresh and (lens(tab) - vec2(96, 96)).length() < 4
+  expect figures(tab) == all_swimming and (lens(tab) - vec2(96, 96)).length() < 4
 }
 
 test "on a phone it's whole, and on a laptop it's in line with the tools" {
@@ -175,7 +169,7 @@ test "on a phone it's whole, and on a laptop it's in line with the tools" {
 }
 
 fn expect_blank_paper(tab: BrowserTab) {
-  expect figures(tab) == fresh
+  expect figures(tab) == all_swimming
   redraw(tab)
   expect is_paper(color_near(tab, "#print", ferns_stalk))
 }
@@ -183,35 +177,29 @@ fn expect_blank_paper(tab: BrowserTab) {
 test "a print that's in the dish is hung first, without a question, and is kept" {
   set_time_limit(10m)
   tab = open_page()
-  wait(4s)
-  tab.click("Settle")
-  wait(6s)
-  settled = figures(tab)[1]
+  cells = settle_after(tab, 4s)
   redraw_on_new_gpu(tab)
   expect not is_paper(color_near(tab, "#print", ferns_stalk))
   for _ in 0..2 { tab.click("Fresh dish") }
-  expect becomes_true(5s, () => tab.count(css(".line img")) > 0)
+  expect becomes_true(5s, () => prints_on_line(tab) > 0)
   wait(200ms)
   expect_blank_paper(tab)
   reload(tab)
-  expect tab.browser_messages().is_empty() and captions(tab) == [caption(1, settled)]
+  expect tab.browser_messages().is_empty() and captions(tab) == [caption(1, cells)]
 }
 
 test "cells that are sinking, or about to, all land on the print before the dish goes" {
   set_time_limit(10m)
   tab = open_page()
-  for button in ["Blank", "Invert"] { tab.click(button) }
-  wait(2s)
-  if each(false, true) { tab.lose_gpu(missing_for: 1s) }
-  for _ in 0..40 { tab.click("Settle") }
+  settle_fed_cells(tab, gpu_lost_for: each(0s, 1s))
   tab.click("Fresh dish")
   wait(500ms)
   expect tab.has_text(css(".caption"), "The print goes on the line first")
   expect tab.is_enabled("Fresh dish") and tab.is_disabled("Settle")
   pour_a_drop(tab)
-  expect becomes_true(8s, () => tab.count(css(".line img")) > 0)
+  expect becomes_true(8s, () => prints_on_line(tab) > 0)
   wait(200ms)
-  expect figures(tab) == fresh and captions(tab) == [caption(1, 48_000)]
+  expect figures(tab) == all_swimming and captions(tab) == [caption(1, 48_000)]
   expect not tab.has_text(css(".caption"), "The print goes on the line first")
 }
 
@@ -223,19 +211,19 @@ test "after a Settle that sinks no cell, the fresh dish comes and nothing is hun
   wait(10s)
   tab.click("Settle")
   get_fresh_dish(tab)
-  expect figures(tab) == fresh and tab.count(css(".line img")) == 0 and tab.is_enabled("Settle")
+  expect figures(tab) == all_swimming and prints_on_line(tab) == 0 and tab.is_enabled("Settle")
 }
 
 test "what a print in tones has settled so far is hung, and is the visitor's" {
   set_time_limit(10m)
   tab = open_page()
   for button in ["Pear", "Print in tones"] { tab.click(button) }
-  expect becomes_true(30s, () => figures(tab)[1] > 100)
+  expect becomes_true(30s, () => settled(tab) > 100)
   tab.click("Fresh dish")
   expect not tab.is_visible("Stop")
-  expect becomes_true(6s, () => tab.count(css(".line img")) > 0)
+  expect becomes_true(6s, () => prints_on_line(tab) > 0)
   wait(5s)
-  expect figures(tab) == fresh and tab.is_enabled("Print in tones")
+  expect figures(tab) == all_swimming and tab.is_enabled("Print in tones")
   hung = captions(tab)
   reload(tab)
   expect tab.browser_messages().is_empty() and hung.size == 1 and captions(tab) == hung
@@ -246,9 +234,9 @@ test "a print that only the artist settled is hung as the artist's, and isn't ke
   tab = open_page()
   expect becomes_true(40s, () => tab.is_enabled("Hang up"))
   tab.click("Fresh dish")
-  expect becomes_true(6s, () => tab.count(css(".line img")) == 1)
+  expect becomes_true(6s, () => prints_on_line(tab) == 1)
   wait(200ms)
-  expect figures(tab) == fresh and tab.is_visible("Watch the artist")
+  expect figures(tab) == all_swimming and tab.is_visible("Watch the artist")
   reload(tab)
   expect tab.browser_messages().is_empty() and captions(tab).is_empty()
   expect tab.is_visible("Take over")

@@ -1,6 +1,9 @@
-import test_tabs { BrowserTab, css, wait }
+import test_tabs { BrowserTab, css }
 import ./seal
-import ./visit { caption, captions, hang_a_print, look_of_slide, open_page, reload, warnings }
+import ./visit {
+  caption, captions, hang_a_print, look_of_slide, open_page, prints_on_line, reload,
+  take_down_print, warnings,
+}
 
 with test_tabs
 
@@ -44,7 +47,7 @@ test "while a print of the visitor's is on the line, it says that only Save make
   reload(tab)
   expect tab.texts(css("#drying-line #keeping"))
     == ["Prints are kept only in this browser. Open one and press Save for a lasting copy."]
-  for button in ["Print 1", "Take down", "Take it down"] { tab.click(button) }
+  take_down_print(tab, 1)
   expect tab.count(css("#keeping")) == 0
 }
 
@@ -74,7 +77,7 @@ test "a print can be taken down to make room, when the browser's storage is full
   keep_print(tab, 1)
   reload(tab)
   tab.set_storage_full(true)
-  for button in ["Print 1", "Take down", "Take it down"] { tab.click(button) }
+  take_down_print(tab, 1)
   reload(tab)
   expect captions(tab).is_empty() and tab.stored_file(test_key(1)) is none
 }
@@ -85,7 +88,7 @@ test "the page is still sound on a phone, with a long line" {
   for number in 1..=40 { keep_print(tab, Size(number)) }
   tab.resize(360, 740)
   reload(tab)
-  expect tab.count(css(".line img")) == 40 and not tab.overflows_horizontally(css("html"))
+  expect prints_on_line(tab) == 40 and not tab.overflows_horizontally(css("html"))
   tab.click("Print 40")
   expect not tab.overflows_horizontally(css(".viewer"))
 }

@@ -1,10 +1,10 @@
 import codec
 import shading { vec2 }
-import test_tabs { BrowserTab, becomes_true, css, wait }
+import test_tabs { BrowserTab, css, wait }
 import ./plates { Plate }
 import ./visit {
-  color_near, is_dark, is_leaf_green, redraw, choose_photo, drag_across, drag_by_keys, draw_an_l,
-  ferns_stalk, figures, look_of_slide, open_page, open_water, reload, warnings,
+  all_swimming, choose_photo, color_near, drag_across, drag_by_keys, draw_an_l, figures, is_dark,
+  is_leaf_green, look_of_slide, open_page, open_water, pour_a_drop, reload, warnings,
 }
 
 with test_tabs
@@ -19,13 +19,12 @@ test "the slide comes back, and the lamp, the dish and Undo start afresh, with t
   tab = open_page()
   draw_an_l(tab)
   (look, drawn) = (look_of_slide(tab), kept(tab) else panic("the L is kept"))
-  tab.click("Pour")
-  drag_across(tab, "#dish", open_water, open_water)
+  pour_a_drop(tab)
   tab.type("Brightness", "1")
   reload(tab)
   expect tab.browser_messages().is_empty() and warnings(tab).is_empty()
   expect look_of_slide(tab) == look
-  expect tab.texts(css("#brightness-value")) == ["×1.0"] and figures(tab) == [48_000, 0, 48_000]
+  expect tab.texts(css("#brightness-value")) == ["×1.0"] and figures(tab) == all_swimming
   expect tab.is_disabled("Undo") and tab.is_disabled("Redo") and tab.is_visible("Watch the artist")
 
   // Inverting it shows that the page has the same slide, spot for spot.

@@ -1,8 +1,8 @@
 import shading { vec2 }
-import test_tabs { BrowserTab, becomes_true, css, wait }
+import test_tabs { becomes_true, wait }
 import ./darkroom { paper_under, percent_on_bars_under }
 import ./slide { Slide, distance_to_line }
-import ./visit { open_page }
+import ./visit { dials, open_page }
 
 // A steady lamp at each notch of Brightness.
 fn notches() -> List<Lamp> {
@@ -100,8 +100,6 @@ test "at every notch of Brightness, a steady lamp's note agrees with what Settle
   expect notches().filter(setting => not agrees_with_paper(forecast(setting), print_an_l(setting)))
     == []
 }
-
-fn dials(tab: BrowserTab) -> List<Text> { tab.texts(css(".dial span")) }
 
 test "taking over by Brightness steadies the lamp, and after that each dial leaves the other alone"
     with test_tabs {

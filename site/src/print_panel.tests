@@ -1,7 +1,10 @@
 // What the page says of a Settle that sinks no cell.
 import codec
 import test_tabs { BrowserTab, becomes_true, css, wait }
-import ./visit { choose_photo, drag_across, figures, open_page, open_water, says_none_sank }
+import ./visit {
+  all_swimming, choose_photo, clear_whole_slide, figures, open_page, pour_a_drop, says_none_sank,
+  settle_fed_cells, settled,
+}
 
 with test_tabs
 
@@ -17,16 +20,16 @@ fn settle_fresh_dish(tab: BrowserTab) {
 test "under clear glass, the lowest notch sinks no cell and the page says so, but the next one does" {
   set_time_limit(20m)
   tab = open_page()
-  for button in ["Blank", "Invert"] { tab.click(button) }
+  clear_whole_slide(tab)
   tab.type("Brightness", "-2")
   settle_fresh_dish(tab)
   expect tab.has_text(css("#forecast"), "Nobody gets enough to eat")
-  expect says_none_sank(tab) and figures(tab) == [48_000, 0, 48_000]
+  expect says_none_sank(tab) and figures(tab) == all_swimming
 
   tab.type("Brightness", "-1.75")
   settle_fresh_dish(tab)
   expect tab.has_text(css("#forecast"), "barely enough")
-  expect not says_none_sank(tab) and figures(tab)[1] > 8000
+  expect not says_none_sank(tab) and settled(tab) > 8000
 }
 
 test "under a Blank slide, Settle sinks no cell and the page says so" {
@@ -34,17 +37,16 @@ test "under a Blank slide, Settle sinks no cell and the page says so" {
   tab = open_page()
   tab.click("Blank")
   settle_fresh_dish(tab)
-  expect says_none_sank(tab) and figures(tab) == [48_000, 0, 48_000]
+  expect says_none_sank(tab) and figures(tab) == all_swimming
 }
 
 test "it goes by the latest Settle, whatever earlier ones have left sinking, landing or settled" {
   set_time_limit(10m)
   tab = open_page()
-  for button in ["Blank", "Invert"] { tab.click(button) }
-  wait(2s)
 
-  // These all wait for one tick. The first sinks a third of the dish, and the last finds none left.
-  for _ in 0..40 { tab.click("Settle") }
+  // The presses all wait for one tick. The first sinks a third of the dish, and the last finds
+  // none.
+  settle_fed_cells(tab)
   for _ in 0..6 {
     wait(1s)
     expect says_none_sank(tab)
@@ -53,11 +55,10 @@ test "it goes by the latest Settle, whatever earlier ones have left sinking, lan
 
   wait(200ms)
   expect says_none_sank(tab) and figures(tab) == [0, 48_000, 48_000]
-  tab.click("Pour")
-  drag_across(tab, "#dish", open_water, open_water)
+  pour_a_drop(tab)
   wait(3s)
   tab.click("Settle")
-  expect not becomes_true(6s, () => says_none_sank(tab)) and figures(tab)[1] > 48_000
+  expect not becomes_true(6s, () => says_none_sank(tab)) and settled(tab) > 48_000
 
   for _ in 0..40 { tab.click("Settle") }
   expect becomes_true(1s, () => says_none_sank(tab))
@@ -107,5 +108,5 @@ test "it's never said of the artist's Settles, even one that sinks no cell" {
   tab = open_page()
   choose_photo(tab, codec.from_base64(white_drawing) else panic("it's base64"))
   expect becomes_true(35s, () => tab.has_text(css("#remark"), "sink to the paper"))
-  expect not becomes_true(5s, () => says_none_sank(tab)) and figures(tab) == [48_000, 0, 48_000]
+  expect not becomes_true(5s, () => says_none_sank(tab)) and figures(tab) == all_swimming
 }

@@ -1,9 +1,10 @@
 import shading { Rgb, vec2 }
 import test_tabs { BrowserTab, becomes_true, css, wait }
 import ./visit {
-  caption, captions, choose_photo, color_near, hang_a_print, is_dark, is_lamplit, colors_in,
-  drag_across, figures, is_paper, look_of_slide, open_page, open_water, redraw, redraw_on_new_gpu,
-  reload,
+  all_swimming, caption, captions, choose_photo, color_near, colors_in, dials, drag_across, figures,
+  hang_a_print, is_dark, is_lamplit, is_paper, load_saved_print_as_slide, look_of_slide, open_page,
+  open_water, prints_on_line, redraw, redraw_on_new_gpu, reload, settle_fed_cells, settled,
+  take_down_print,
 }
 
 with test_tabs
@@ -25,8 +26,6 @@ fn is_finished(tab: BrowserTab) -> Bool { tab.has_text(css("#toning"), "The prin
 fn percent_done(tab: BrowserTab) -> Int {
   tab.texts(css(".tones .progress")).first()?.strip_suffix("%")?.to_int() else panic("it's running")
 }
-
-fn settled(tab: BrowserTab) -> Int { figures(tab)[1] }
 
 // The colors all over the patch in the middle of each band.
 fn patches(tab: BrowserTab, canvas: Str) -> List<List<Rgb>> {
@@ -61,18 +60,15 @@ test "one press prints the bands in five tones, which can be hung, saved and kep
 
   cells = settled(tab)
   expect_five_tones_on_paper(tab)
-  expect settled(tab) == cells and tab.count(css(".line img")) == 0
+  expect settled(tab) == cells and prints_on_line(tab) == 0
   tab.set_gpu_drawing(true)
   tab.click("Hang up")
-  expect becomes_true(5s, () => tab.count(css(".line img")) == 1)
+  expect becomes_true(5s, () => prints_on_line(tab) == 1)
   tab.set_gpu_drawing(false)
   expect not is_finished(tab)
-  for button in ["Print 1", "Save", "Close"] { tab.click(button) }
-  wait(1s)
 
-  // Read back as a slide, the saved picture gets paler from left to right.
-  choose_photo(tab, tab.downloads()[0].body)
-  redraw(tab)
+  // The saved picture gets paler from left to right.
+  load_saved_print_as_slide(tab, 1)
   saved = patches(tab, "#slide").map(patch => darkness(patch))
   for k in 1..5 { expect saved[k - 1] > saved[k] + 0.05 }
   reload(tab)
@@ -143,28 +139,20 @@ test "it's disabled, and says why, for an even slide, too few cells or a print t
   expect becomes_true(10s, () => tab.is_enabled("Print in tones"))
 }
 
-// Feeds every cell, and then picks a slide that can be printed.
-fn settle_fed_cells(tab: BrowserTab, times: Int, is_gpu_lost: Bool = false) {
-  for button in ["Blank", "Invert"] { tab.click(button) }
-  wait(5s)
-  if is_gpu_lost { tab.lose_gpu(missing_for: 5s) }
-  for _ in 0..times { tab.click("Settle") }
-  tab.click("Pear")
-}
-
 fn blames_sinking_cells(tab: BrowserTab) -> Bool {
   tab.has_text(css("#toning"), "Sinking cells don't count")
 }
 
 test "after one Settle there are still enough cells that aren't sinking, but not after two" {
   set_time_limit(10m)
-  (times, is_gpu_lost) = (each(1, 2), each(false, true))
+  (times, gpu_lost_for) = (each(1, 2), each(0s, 5s))
   tab = open_page()
-  settle_fed_cells(tab, times, is_gpu_lost: is_gpu_lost)
+  settle_fed_cells(tab, times: times, fed_for: 5s, gpu_lost_for: gpu_lost_for)
+  tab.click("Pear")
   for pause in [0s, 200ms] {
     wait(pause)
     expect tab.is_disabled("Print in tones") == (times == 2)
-    expect blames_sinking_cells(tab) == (times == 2) and figures(tab) == [48_000, 0, 48_000]
+    expect blames_sinking_cells(tab) == (times == 2) and figures(tab) == all_swimming
   }
 
   // Once they've landed, they're no longer the reason.
@@ -176,7 +164,8 @@ test "after one Settle there are still enough cells that aren't sinking, but not
 test "cells that are poured in make up for those that are still sinking" {
   set_time_limit(10m)
   tab = open_page()
-  settle_fed_cells(tab, 2)
+  settle_fed_cells(tab, times: 2, fed_for: 5s)
+  tab.click("Pear")
   tab.click("Pour")
   drag_across(tab, "#dish", open_water, open_water, hold: 270ms)
   wait(100ms)
@@ -261,11 +250,11 @@ test "the tools don't stop a print, but Hang up does, and hangs all of it" {
   var landed = at_press
   expect becomes_true(6s, () => {
     landed = max(landed, settled(tab))
-    tab.count(css(".line img")) == 1
+    prints_on_line(tab) == 1
   })
 
   wait(90s)
-  expect figures(tab) == [48_000, 0, 48_000] and look_of_slide(tab) == pear
+  expect figures(tab) == all_swimming and look_of_slide(tab) == pear
   [said] = captions(tab) else panic("there's one print")
   cells = said.strip_prefix("No. 1: ")?.cut(' ').0.replace(",", "").to_int() else panic("a count")
 
@@ -279,7 +268,7 @@ test "slow motion slows a print, and neither it nor the drying line stops it" {
   _ = hang_a_print(tab)
   tab.click("Print in tones")
   tab.click("Slow motion")
-  for button in ["Print 1", "Take down", "Take it down"] { tab.click(button) }
+  take_down_print(tab, 1)
   wait(10s)
   expect percent_done(tab) == 2
 }
@@ -334,14 +323,14 @@ test "a print borrows the lamp but leaves the dials, and then their light shines
   redraw(tab)
   expect is_dark(color_near(tab, "#dish", open_water))
   expect tab.has_text(css("#forecast"), "The print has the lamp for now.")
-  expect tab.texts(css(".dial span")) == ["×4.0", "2.5 a second"]
+  expect dials(tab) == ["×4.0", "2.5 a second"]
   if is_stopped { tab.click("Stop") } else { expect becomes_true(78s, () => is_finished(tab)) }
 
   wait(1s)
   redraw(tab)
   expect color_near(tab, "#dish", open_water).r > 140
   expect tab.has_text(css("#forecast"), "Too fast.")
-  expect tab.texts(css(".dial span")) == ["×4.0", "2.5 a second"]
+  expect dials(tab) == ["×4.0", "2.5 a second"]
   if not is_stopped { expect_five_tones_on_paper(tab) }
 }
 

@@ -109,9 +109,18 @@ fn color_at(tab: BrowserTab, canvas: Str, pixel: Vec2) -> Rgb {
 
 pub fn is_pale(color: Rgb) -> Bool { color.b > 150 and color.g > color.r }
 
+// How many cells the page says are swimming, settled and poured in.
 pub fn figures(tab: BrowserTab) -> List<Int> {
   tab.texts(css(".sum b")).filter_map(text => text.replace(",", "").to_int())
 }
+
+// The figures of a dish in which no cell has settled, and none has been added.
+pub const all_swimming = [48_000, 0, 48_000]
+
+pub fn settled(tab: BrowserTab) -> Int { figures(tab)[1] }
+
+// What Brightness and Flicker read.
+pub fn dials(tab: BrowserTab) -> List<Text> { tab.texts(css(".dial span")) }
 
 pub fn lens(tab: BrowserTab) -> Vec2 {
   [x, y] = ["cx", "cy"].filter_map(name => tab.attribute(css(".lens"), name)?.to_float())
@@ -134,6 +143,16 @@ pub fn drag_by_keys(tab: BrowserTab) {
   tab.key_up("space")
 }
 
+pub fn pour_a_drop(tab: BrowserTab) {
+  tab.click("Pour")
+  drag_across(tab, "#dish", open_water, open_water)
+}
+
+pub fn clear_whole_slide(tab: BrowserTab) {
+  tab.click("Blank")
+  tab.click("Invert")
+}
+
 pub fn draw_an_l(tab: BrowserTab) {
   tab.click("Blank")
   drag_across(tab, "#dish", vec2(70, 50), vec2(70, 140))
@@ -150,24 +169,45 @@ pub fn look_of_slide(tab: BrowserTab) -> List<Rgb> {
 
 pub fn warnings(tab: BrowserTab) -> List<Text> { tab.texts(css(".toast")) }
 
+// Lets the cells gather, presses Settle, and waits for the last to land. Returns how many settled.
+pub fn settle_after(tab: BrowserTab, gathering: Duration) -> Int {
+  wait(gathering)
+  tab.click("Settle")
+  wait(6s)
+  settled(tab)
+}
+
+// Feeds every cell under clear glass, and then presses Settle, with no tick between the presses.
+// Forty of them sink all 48,000. The GPU can be taken away just before the first.
+pub fn settle_fed_cells(
+  tab: BrowserTab,
+  times: Int = 40,
+  fed_for: Duration = 2s,
+  gpu_lost_for: Duration = 0s,
+) {
+  clear_whole_slide(tab)
+  wait(fed_for)
+  if gpu_lost_for > 0s { tab.lose_gpu(missing_for: gpu_lost_for) }
+  for _ in 0..times { tab.click("Settle") }
+}
+
+pub fn prints_on_line(tab: BrowserTab) -> Int { tab.count(css(".line img")) }
+
 // Settles some cells, and hangs up their print. Returns how many they were. Unless it `is_drawn`,
 // which is slower, its picture is black.
 pub fn hang_a_print(tab: BrowserTab, is_drawn: Bool = false) -> Int {
-  wait(1s)
-  tab.click("Settle")
-  wait(6s)
-  (settled, before) = (figures(tab)[1], tab.count(css(".line img")))
+  (cells, before) = (settle_after(tab, 1s), prints_on_line(tab))
   if is_drawn { redraw_on_new_gpu(tab) }
   tab.set_gpu_drawing(is_drawn)
   tab.click("Hang up")
-  expect becomes_true(5s, () => tab.count(css(".line img")) == before + 1)
+  expect becomes_true(5s, () => prints_on_line(tab) == before + 1)
   tab.set_gpu_drawing(false)
-  settled
+  cells
 }
 
 // What the viewer says of each print on the line, in order.
 pub fn captions(tab: BrowserTab) -> List<Text> {
-  List.filled_by(tab.count(css(".line img")), k => {
+  List.filled_by(prints_on_line(tab), k => {
     tab.click(css(".line button:nth-child({k + 1})"))
     [said] = tab.texts(css(".viewer p")) else panic("a print has one caption")
     tab.click("Close")
@@ -177,6 +217,35 @@ pub fn captions(tab: BrowserTab) -> List<Text> {
 
 pub fn caption(number: Int, cells: Int) -> Text {
   "No. {number}: {cells.with_commas()} cells on paper"
+}
+
+pub fn take_down_print(tab: BrowserTab, number: Int) {
+  for button in ["Print {number}", "Take down", "Take it down"] { tab.click(button) }
+}
+
+// Presses Save, which has to give one PNG that's named for the print.
+pub fn saved_bytes(tab: BrowserTab, number: Int) -> List<u8> {
+  before = tab.downloads().size
+  for button in ["Print {number}", "Save"] { tab.click(button) }
+  wait(1s)
+  tab.click("Close")
+  downloads = tab.downloads()
+  [saved] = downloads[before..] else panic("one file was saved")
+  expect saved.name == "algae-print-{number}.png" and saved.body.starts_with([0x89, 'P', 'N', 'G'])
+  saved.body
+}
+
+// This is how a test looks at a saved picture. It's then on the canvas "#slide".
+pub fn load_saved_print_as_slide(tab: BrowserTab, number: Int) {
+  choose_photo(tab, saved_bytes(tab, number))
+  redraw(tab)
+}
+
+// The picture is dark where the fern was, and bright elsewhere.
+pub fn expect_fern_on_saved_print(tab: BrowserTab, number: Int) {
+  load_saved_print_as_slide(tab, number)
+  expect color_near(tab, "#slide", ferns_stalk).r < 140
+  expect color_near(tab, "#slide", open_water).r > 220
 }
 
 pub fn says_none_sank(tab: BrowserTab) -> Bool {
