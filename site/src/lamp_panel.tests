@@ -1,8 +1,11 @@
 import shading { vec2 }
-import test_tabs { becomes_true, wait }
+import test_tabs { becomes_true, css, wait }
 import ./darkroom { paper_under, percent_on_bars_under }
 import ./slide { Slide, distance_to_line }
-import ./visit { dials, open_page }
+import ./visit {
+  color_near, colors_in, dials, drag_across, fed_cells_in, ferns_stalk, is_lamplit, open_page,
+  open_water, redraw,
+}
 
 // A steady lamp at each notch of Brightness.
 fn notches() -> List<Lamp> {
@@ -121,4 +124,67 @@ test "taking over by Flicker brings Brightness back to ×1.0" with test_tabs {
   expect becomes_true(5m, () => dials(tab) == ["×5.7", "steady"])
   tab.type("Flicker", "0.5")
   expect dials(tab) == ["×1.0", "0.5 a second"] and tab.value("Brightness") == "0"
+}
+
+test "the lamp's note follows Brightness, and from ×2.0 through ×3.4 warns of a washed-out picture"
+    with test_tabs {
+  set_time_limit(5m)
+  tab = open_page()
+  for (stops, shown, note) in [
+    ("-2", "×0.3", "Nobody gets enough to eat"),
+    ("-1.75", "×0.3", "The light is barely enough"),
+    ("-1.25", "×0.4", "The light is barely enough"),
+    ("-1", "×0.5", "Comfortable."),
+    ("0.75", "×1.7", "Harsh."),
+    ("1", "×2.0", "The picture washes out"),
+    ("1.25", "×2.4", "The picture washes out"),
+    ("1.5", "×2.8", "The picture washes out"),
+    ("1.75", "×3.4", "The picture washes out"),
+    ("2", "×4.0", "crowd along the edges"),
+    ("2.25", "×4.8", "crowd along the edges"),
+    ("2.5", "×5.7", "Fierce."),
+  ] {
+    tab.type("Brightness", stops)
+    expect tab.texts(css("#brightness-value")) == [shown] and tab.has_text(css("#forecast"), note)
+  }
+
+  tab.type("Brightness", "1.25")
+  tab.type("Flicker", "2")
+  expect tab.has_text(css("#forecast"), "Too fast.")
+}
+
+test "flicker spreads fed cells out beyond a line's edges" with test_tabs {
+  set_time_limit(5m)
+  tab = open_page()
+  tab.click("Blank")
+  tab.type("Brush", "12")
+  drag_across(tab, "#dish", vec2(30, 96), vec2(160, 96))
+  wait(6s)
+  expect fed_cells_in(tab, vec2(0.3, 0.575), vec2(0.7, 0.59)) < 5
+  tab.type("Flicker", "2.5")
+  wait(4s)
+  expect fed_cells_in(tab, vec2(0.3, 0.575), vec2(0.7, 0.59)) > 20
+}
+
+test "a fierce lamp drives the cells out of the light, and feeds those under the soot"
+    with test_tabs {
+  set_time_limit(5m)
+  tab = open_page()
+  expect dials(tab) == ["×1.0", "steady"]
+  tab.type("Flicker", "2.5")
+  expect tab.has_text(css("#forecast"), "Too fast.")
+  expect dials(tab) == ["×1.0", "2.5 a second"]
+  tab.type("Flicker", "0")
+  tab.type("Brightness", "4")
+  expect tab.has_text(css("#forecast"), "Fierce.")
+  expect dials(tab) == ["×16.0", "steady"]
+  wait(4s)
+  redraw(tab)
+  expect is_lamplit(color_near(tab, "#dish", ferns_stalk))
+  amid_leaves = colors_in(tab, "#dish", vec2(0.3, 0.5), vec2(0.6, 0.7), 12)
+  expect amid_leaves.count(color => color.r > color.g + 15 and color.r > color.b + 110) > 20
+
+  // The cells there are far apart, but they've turned from blue-green to green.
+  under_soot = color_near(tab, "#dish", open_water)
+  expect under_soot.g > max(under_soot.r, under_soot.b) + 20
 }

@@ -1,12 +1,47 @@
-// What the page says of a Settle that sinks no cell.
+// Settle, and what the page says of one that sinks no cell.
 import codec
+import shading { vec2 }
 import test_tabs { BrowserTab, becomes_true, css, wait }
 import ./visit {
-  all_swimming, choose_photo, clear_whole_slide, figures, open_page, pour_a_drop, says_none_sank,
-  settle_fed_cells, settled,
+  all_swimming, choose_photo, clear_whole_slide, color_near, colors_in, ferns_stalk, figures,
+  is_lamplit, is_pale, is_paper, is_printed, open_page, open_water, pour_a_drop, redraw,
+  redraw_on_new_gpu, says_none_sank, settle_fed_cells, settled,
 }
 
 with test_tabs
+
+test "settled cells make a print, which outlasts the slide and the GPU" {
+  set_time_limit(5m)
+  tab = open_page()
+  expect tab.texts(css(".sum span")) == ["48,000 swimming", "0 settled", "48,000 poured in"]
+  wait(6s)
+  tab.click("Settle")
+  tab.click("Blank")
+  redraw(tab)
+  expect colors_in(tab, "#dish", vec2(0.44, 0.75), vec2(0.475, 0.92), 12).any(is_pale)
+  wait(6s)
+  redraw_on_new_gpu(tab)
+  expect color_near(tab, "#dish", ferns_stalk).r > color_near(tab, "#dish", open_water).r + 10
+  expect is_printed(color_near(tab, "#print", ferns_stalk))
+  expect is_paper(color_near(tab, "#print", open_water))
+  [swimming, on_paper, poured] = figures(tab) else panic("there are three figures")
+  (bar, its_part) = (tab.bounding_box(css(".census")), tab.bounding_box(css(".census .settled")))
+  expect (its_part.width / bar.width - F64(on_paper) / 48_000).abs() < 0.01
+  expect on_paper > 5000 and swimming + on_paper == 48_000 and poured == 48_000
+}
+
+test "every cell can settle, and more can then be poured in" {
+  set_time_limit(5m)
+  tab = open_page()
+  settle_fed_cells(tab)
+  wait(6s)
+  redraw(tab)
+  expect figures(tab) == [0, 48_000, 48_000] and tab.is_visible("No cell is swimming.")
+  expect is_lamplit(color_near(tab, "#dish", open_water))
+  pour_a_drop(tab)
+  redraw(tab)
+  expect figures(tab) == [300, 48_000, 48_300] and not tab.is_visible("No cell is swimming.")
+}
 
 // Gives a fresh dish 40 seconds of the light, presses Settle, and waits for the last cell to land.
 fn settle_fresh_dish(tab: BrowserTab) {
