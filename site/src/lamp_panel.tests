@@ -153,6 +153,28 @@ test "the lamp's note follows Brightness, and from ×2.0 through ×3.4 warns of 
   expect tab.has_text(css("#forecast"), "Too fast.")
 }
 
+test "a slow pulse has a note of its own only under a comfortable lamp, and a fast one always has"
+    with test_tabs {
+  set_time_limit(5m)
+  tab = open_page()
+  for (stops, hertz, shown, note) in [
+    ("0", "0.1", "×1.0", "A slow pulse."),
+    ("0", "0.9", "×1.0", "A slow pulse."),
+    ("0", "1", "×1.0", "Too fast."),
+    ("-1", "0.5", "×0.5", "A slow pulse."),
+    ("0.5", "0.5", "×1.4", "A slow pulse."),
+    ("0.75", "0.5", "×1.7", "Harsh."),
+    ("2", "0.5", "×4.0", "Glaring."),
+    ("-1.25", "0.5", "×0.4", "Dim. The light is barely enough"),
+    ("-2", "1", "×0.3", "Too fast."),
+    ("4", "1", "×16.0", "Too fast."),
+  ] {
+    tab.type("Brightness", stops)
+    tab.type("Flicker", hertz)
+    expect dials(tab)[0] == shown and tab.texts(css("#forecast"))[0].starts_with(note)
+  }
+}
+
 test "flicker spreads fed cells out beyond a line's edges" with test_tabs {
   set_time_limit(5m)
   tab = open_page()

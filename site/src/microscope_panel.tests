@@ -3,8 +3,8 @@ import math { tau }
 import shading { Rgb, direction, vec2 }
 import test_tabs { BrowserTab, css, wait }
 import ./visit {
-  color_in, colors_in, drag_across, ferns_heart, ferns_stalk, is_dark, is_lamplit, is_leaf_green,
-  is_pale, lens, open_page, redraw,
+  clear_whole_slide, color_in, colors_in, drag_across, ferns_heart, ferns_stalk, is_dark,
+  is_lamplit, is_leaf_green, is_pale, lens, open_page, redraw,
 }
 
 with test_tabs
@@ -55,6 +55,18 @@ test "a hungry cell hurries through the dark, unless it's in slow motion" {
   tab.click("Slow motion")
   wait(500ms)
   expect (middle - start).length() > 4 and 0.5 < (lens(tab) - middle).length() < 1.5
+}
+
+test "an overexposed cell is said to dive for shade, until it's let settle" {
+  set_time_limit(5m)
+  tab = open_page()
+  clear_whole_slide(tab)
+  tab.type("Brightness", "4")
+  wait(5s)
+  expect tab.texts(css("#doing")) == ["Overexposed. It dives for shade."]
+  for _ in 0..40 { tab.click("Settle") }
+  wait(300ms)
+  expect tab.texts(css("#doing")) == ["Settling. It sinks to the paper."]
 }
 
 test "from the side, the light is bright above the cells and dimmer below them" {

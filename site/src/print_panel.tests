@@ -5,7 +5,7 @@ import test_tabs { BrowserTab, becomes_true, css, wait }
 import ./visit {
   all_swimming, choose_photo, clear_whole_slide, color_near, colors_in, ferns_stalk, figures,
   is_lamplit, is_pale, is_paper, is_printed, open_page, open_water, pour_a_drop, redraw,
-  redraw_on_new_gpu, says_none_sank, settle_fed_cells, settled,
+  redraw_on_new_gpu, says_none_sank, settle_after, settle_fed_cells, settled,
 }
 
 with test_tabs
@@ -73,6 +73,21 @@ test "under a Blank slide, Settle sinks no cell and the page says so" {
   tab.click("Blank")
   settle_fresh_dish(tab)
   expect says_none_sank(tab) and figures(tab) == all_swimming
+}
+
+test "it's still said after the slide, the lamp and the water have changed, until Fresh dish" {
+  set_time_limit(10m)
+  tab = open_page()
+  tab.click("Blank")
+  expect settle_after(tab, 10s) == 0 and says_none_sank(tab)
+  tab.click("Moth")
+  tab.type("Brightness", "1")
+  tab.click("Undo")
+  pour_a_drop(tab)
+  wait(200ms)
+  expect says_none_sank(tab)
+  tab.click("Fresh dish")
+  expect not says_none_sank(tab)
 }
 
 test "it goes by the latest Settle, whatever earlier ones have left sinking, landing or settled" {

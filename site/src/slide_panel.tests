@@ -1,6 +1,8 @@
 // The ready-made slides, Photo, Invert, Undo and Redo.
 import shading { vec2 }
 import test_tabs { BrowserTab, css }
+import ./kept_slide { kept }
+import ./spots
 import ./visit {
   choose_photo, color_near, drag_across, ferns_stalk, is_dark, is_lamplit, open_page, open_water,
   redraw, reload,
@@ -27,6 +29,28 @@ test "the pear is a sixth ready-made slide, and all six fit on the shelf" {
   across_belly = [75, 110, 125].map(x => color_near(tab, "#slide", vec2(F32(x), 125)).r)
   expect color_near(tab, "#slide", open_water).r > across_belly[0] + 30
   expect across_belly[0] > across_belly[1] + 30 and across_belly[1] > across_belly[2] + 15
+}
+
+// It's 576 by 192, and black but for the upper half of its middle third, which is white.
+const panorama: [u8] = embed "panorama.png"
+
+// It's 192 by 192, with a black square of 64 by 64 in the middle of a transparent ground.
+const square: [u8] = embed "square.png"
+
+fn clarity_of_photo(tab: BrowserTab, picture: [u8]) -> List<u8> {
+  choose_photo(tab, picture)
+  (kept(tab) else panic("the photograph is kept")).clarity
+}
+
+test "a photograph is cropped to its middle square, and a transparent ground counts as white" {
+  set_time_limit(5m)
+  tab = open_page()
+  tab.click("Take over")
+  (cropped, half) = (clarity_of_photo(tab, panorama), 96 * spots.across)
+  expect cropped[..half].all(level => level == 255) and cropped[half..].all(level => level == 0)
+  grounded = clarity_of_photo(tab, square)
+  expect grounded.count(level => level == 0) == 4096
+  expect grounded.count(level => level == 255) == 32_768
 }
 
 test "a file that isn't a picture leaves the slide as it was" {
@@ -93,4 +117,15 @@ test "Redo brings back what was undone, until the slide is changed in another wa
   expect strokes_on_slide(tab) == "ABD" and tab.is_disabled("Redo")
   reload(tab)
   expect strokes_on_slide(tab) == "ABD"
+}
+
+test "a stroke that changes no spot still ends Redo, and is a step for Undo" {
+  set_time_limit(5m)
+  tab = open_page()
+  for button in ["Blank", "Moth", "Undo", "Soot"] { tab.click(button) }
+  expect tab.is_enabled("Redo") and kept(tab) == Slide.smoked()
+  drag_across(tab, "#dish", open_water, open_water)
+  expect tab.is_disabled("Redo") and kept(tab) == Slide.smoked()
+  for _ in 0..2 { tab.click("Undo") }
+  expect tab.is_disabled("Undo")
 }

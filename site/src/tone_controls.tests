@@ -3,8 +3,8 @@ import test_tabs { BrowserTab, becomes_true, css, wait }
 import ./visit {
   all_swimming, caption, captions, choose_photo, color_near, colors_in, dials, drag_across, figures,
   hang_a_print, is_dark, is_lamplit, is_paper, load_saved_print_as_slide, look_of_slide, open_page,
-  open_water, prints_on_line, redraw, redraw_on_new_gpu, reload, settle_fed_cells, settled,
-  take_down_print,
+  open_water, prints_on_line, redraw, redraw_on_new_gpu, reload, saved_bytes, settle_fed_cells,
+  settled, take_down_print,
 }
 
 with test_tabs
@@ -353,4 +353,22 @@ test "the microscope and the slice show the print's light too, while it has the 
   expect close_views_are_lit(tab) == [false, false]
   tab.click("Stop")
   expect close_views_are_lit(tab) == [true, true]
+}
+
+test "a finished print is spoken of until it's hung, whatever is done to the slide and the lamp" {
+  set_time_limit(20m)
+  tab = open_page()
+  for button in ["Pear", "Print in tones"] { tab.click(button) }
+  wait(88s)
+  expect is_finished(tab)
+  cells = settled(tab)
+  tab.click("Moth")
+  tab.type("Brightness", "1")
+  wait(200ms)
+  expect is_finished(tab)
+  tab.click("Hang up")
+  expect becomes_true(5s, () => prints_on_line(tab) == 1)
+  wait(200ms)
+  expect tab.texts(css("#toning")) == ["The darker the slide, the deeper the green."]
+  expect captions(tab) == [caption(1, cells)] and not saved_bytes(tab, 1).is_empty()
 }
