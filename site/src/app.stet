@@ -13,13 +13,13 @@ import ./lamp_panel { LampPanel }
 import ./leaving
 import ./microscope_panel { MicroscopePanel }
 import ./print_panel { PrintPanel }
-import ./print_picture { GpuWait, ShaderWait }
+import ./print_picture { CanvasPngMaker, GpuWait, PngMaker, ShaderWait }
 import ./slide_panel { SlidePanel }
 import ./studio
 
 const config = site.Config { wasm: ["site/src/darkroom"] }
 
-with GpuWait = ShaderWait {}, Drawer = BrowserDrawer {}
+with GpuWait = ShaderWait {}, PngMaker = CanvasPngMaker {}, Drawer = BrowserDrawer {}
 
 // No other code can write over what's kept, and so go round kept_slide's claims.
 claim never uses Storage.set_file except [kept_slide.fetch, kept_prints.keep, cabinet.remove]

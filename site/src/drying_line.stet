@@ -42,7 +42,7 @@ fn offer_to_discard(keys: [Text]) {
 // Returns false if the browser couldn't make a picture of the print. A lost GPU stops this wherever
 // it's waiting, and it's then tried again, so the rest is left to an action, which isn't stopped.
 pub fn hang(grains: Texture, cells: Size) -> Bool {
-  png = await print_picture.to_png(grains) catch _ {
+  png = await print_picture.to_png(grains) else {
     toasts.show("The print couldn't be lifted out, so it's still in the dish.", kind: :error)
     return false
   }

@@ -1,6 +1,6 @@
 // Hanging a print, which loses none of its cells. drying_line.tests has what becomes of it then.
-import test_tabs { BrowserTab, becomes_true, wait }
-import ./print_picture { GpuWait }
+import test_tabs { BrowserTab, becomes_true, css, wait }
+import ./print_picture { GpuWait, PngMaker }
 import ./visit {
   all_swimming, caption, captions, color_near, expect_fern_on_saved_print, ferns_stalk, figures,
   is_paper, lens, open_page, pour_a_drop, prints_on_line, redraw, redraw_on_new_gpu, settle_after,
@@ -99,5 +99,44 @@ test "Fresh dish, pressed while a print is being lifted, gives one print and an 
   GpuWait.is_busy = false
   expect becomes_true(5s, () => prints_on_line(tab) > 0)
   wait(1s)
+  expect figures(tab) == all_swimming and captions(tab) == [caption(1, cells)]
+}
+
+// Stands in for the browser, and gives whatever answer the test has put here.
+shared type FakePngMaker { answer: PngMaker.encode = :failed }
+
+FakePngMaker is PngMaker {
+  fn encode(self, _pixels: [u8], _side: Int) -> PngMaker.encode { @answer }
+}
+
+test "a print that can't be lifted out stays in its dish, and the page says so"
+    with PngMaker = FakePngMaker {} {
+  set_time_limit(10m)
+  button = each("Hang up", "Fresh dish")
+  tab = open_page()
+  tab.click("Take over")
+  cells = settle_after(tab, 4s)
+  before = figures(tab)
+  tab.click(button)
+  wait(1s)
+  expect tab.is_visible("The print couldn't be lifted out, so it's still in the dish.")
+  expect cells > 0 and figures(tab) == before and prints_on_line(tab) == 0
+  expect ["Settle", "Hang up", "Print in tones"].all(other => tab.is_enabled(other))
+  tab.reload()
+  expect tab.browser_messages() == ["Leave site?"]
+}
+
+test "a print that couldn't be lifted out is only tried again at the next press"
+    with PngMaker = FakePngMaker {} {
+  set_time_limit(10m)
+  tab = open_page()
+  cells = settle_after(tab, 4s)
+  tab.click("Fresh dish")
+  expect becomes_true(1s, () => tab.has_text(css(".toast"), "couldn't be lifted out"))
+  PngMaker.answer = :png("a picture".bytes.list())
+  expect not becomes_true(1s, () => prints_on_line(tab) > 0)
+  tab.click("Hang up")
+  expect becomes_true(5s, () => prints_on_line(tab) > 0)
+  wait(200ms)
   expect figures(tab) == all_swimming and captions(tab) == [caption(1, cells)]
 }

@@ -26,11 +26,34 @@ pub ShaderWait is GpuWait {
   }
 }
 
+// A test's browser never fails to make a PNG, so that's a port too, which a test can have fail.
+// Each pixel has four bytes.
+pub port PngMaker {
+  encode(pixels: [u8], side: Int) within forever -> png(List<u8>) | failed
+}
+
+pub data CanvasPngMaker {}
+
+pub CanvasPngMaker is PngMaker {
+  fn encode(self, pixels: [u8], side: Int) -> PngMaker.encode {
+    {
+      canvas = OffscreenCanvas(side, side)
+      pen = canvas.get_context("2d") else panic("a new canvas has a 2D context")
+      pen.put_image_data(ImageData(Uint8ClampedArray(pixels), side), 0, 0)
+      picture = await canvas.convert_to_blob(type: "image/png")
+      :png((await picture.array_buffer()).list())
+    } catch _ {
+      :failed
+    }
+  }
+}
+
 pub fn draw(canvas: HTMLCanvasElement, grains: Texture) {
   Frame.new(canvas).render_to_screen(black, (edit pass) => paint(edit pass, grains))
 }
 
-pub fn to_png(grains: Texture) -> List<u8> {
+// It's none if the browser couldn't make the picture.
+pub fn to_png(grains: Texture) -> List<u8>? {
   sheet = graphics.create_texture_by_drawing(
     saved_pixels,
     saved_pixels,
@@ -40,12 +63,7 @@ pub fn to_png(grains: Texture) -> List<u8> {
   _ = await GpuWait.until_ready()
   var bytes = List<u8>()
   for pixel in await sheet.read() { bytes.put_le32(pixel) }
-
-  canvas = OffscreenCanvas(saved_pixels, saved_pixels)
-  pen = canvas.get_context("2d") else panic("a new canvas has a 2D context")
-  pen.put_image_data(ImageData(Uint8ClampedArray(bytes), saved_pixels), 0, 0)
-  picture = await canvas.convert_to_blob(type: "image/png")
-  (await picture.array_buffer()).list()
+  if await PngMaker.encode(bytes, saved_pixels) is :png(made) { made } else { none }
 }
 
 fn paint(edit pass: RenderPass, grains: Texture) {
