@@ -3,8 +3,13 @@ import math { tau }
 import shading { Vec2, direction }
 import ./cabinet
 import ./lamp { Lamp, ticks_per_second }
-import ./plates { Plate }
+import ./plates/ammonite
+import ./plates/eye
+import ./plates/fern
+import ./plates/medusa
+import ./plates/moth
 import ./player
+import ./sketch { Sketch }
 import ./slide { Slide }
 import ./spots
 import ./studio
@@ -54,7 +59,7 @@ fn clear_bench() {
   studio.set_lamp(Lamp {})
   if studio.has_print { await hang_up() }
   if studio.drawing.version > 0 {
-    await draw(:fern, "A fern, wiped into the soot on the slide.")
+    await draw(fern.sketch(), "A fern, wiped into the soot on the slide.")
   }
 }
 
@@ -69,7 +74,7 @@ fn show_flicker() {
 }
 
 fn show_stirring() {
-  await draw(:moth, "A fresh dish, and a new slide.")
+  await draw(moth.sketch(), "A fresh dish, and a new slide.")
   await say("No cell knows where it is. Each only compares one glance with another.", 8)
   @remark = "A rod through the water smears the picture."
   await stir()
@@ -80,7 +85,7 @@ fn show_stirring() {
 }
 
 fn show_double_exposure() {
-  await draw(:medusa, "A print can be made in layers.")
+  await draw(medusa.sketch(), "A print can be made in layers.")
   await wait_seconds(6)
   await settle("First a sharp one.")
   studio.set_lamp(Lamp { stops: 0.5, hertz: 2.5 })
@@ -90,7 +95,7 @@ fn show_double_exposure() {
 }
 
 fn show_negative() {
-  await draw(:ammonite, "Too much light is as bad as too little.")
+  await draw(ammonite.sketch(), "Too much light is as bad as too little.")
   await wait_seconds(4)
   studio.set_lamp(Lamp { stops: 1.25 })
   await say("Overexposed cells turn gold, and dive into their neighbors' shade.", 9)
@@ -102,7 +107,10 @@ fn show_negative() {
 }
 
 fn show_pouring() {
-  await draw(:eye, "Glass that's only half wiped holds fewer cells, which makes a half tone.")
+  await draw(
+    eye.sketch(),
+    "Glass that's only half wiped holds fewer cells, which makes a half tone.",
+  )
   @remark = "More cells can be poured in at any time."
   @place = spots.center
   for _ in 0..40 {
@@ -114,11 +122,10 @@ fn show_pouring() {
   await say("Now it's your turn.", 6)
 }
 
-fn draw(plate: Plate, words: Str) {
+fn draw(sketch: Sketch, words: Str) {
   @remark = words
   studio.change_slide(:artist, Slide.smoked())
-  marks = plate.sketch().marks
-  for batch in marks.chunks(marks.size.ceil_div(8 * ticks_per_second)) {
+  for batch in sketch.marks.chunks(sketch.marks.size.ceil_div(8 * ticks_per_second)) {
     for mark in batch {
       studio.stroke(:artist, mark.from, mark.to, mark.radius, mark.clarity)
       @place = mark.to

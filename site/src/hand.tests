@@ -131,7 +131,7 @@ test "a press is one step for Undo, even if its tool is changed before it's lift
   }
 
   tab.pointer_up()
-  moth = Plate.moth.sketch().to_slide()
+  moth = Plate.moth.to_slide()
   expect kept(tab) != moth
   tab.click("Undo")
   expect kept(tab) == moth
@@ -157,7 +157,7 @@ test "however often cells are followed while the artist draws, one Undo brings b
 
   expect tab.has_text(css("#remark"), "A fern, wiped into the soot")
   for button in ["Take over", "Undo"] { tab.click(button) }
-  expect tab.is_disabled("Undo") and kept(tab) == Plate.moth.sketch().to_slide()
+  expect tab.is_disabled("Undo") and kept(tab) == Plate.moth.to_slide()
   reload(tab)
   expect look_of_slide(tab) == moth
 }

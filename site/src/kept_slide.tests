@@ -61,7 +61,7 @@ test "the slide is kept however it was changed, so the browser doesn't ask" {
     expect (means, kept(tab) != before) == (means, true)
   }
 
-  expect kept(tab) == Plate.moth.sketch().to_slide()
+  expect kept(tab) == Plate.moth.to_slide()
   reload(tab)
   expect tab.browser_messages().is_empty()
 }
@@ -78,7 +78,7 @@ test "the artist keeps nothing, and nor does an Undo that has nothing to undo" {
   tab.click("Watch the artist")
   wait(2s)
   tab.click("Take over")
-  expect kept(tab) == Plate.moth.sketch().to_slide()
+  expect kept(tab) == Plate.moth.to_slide()
 }
 
 test "of two tabs, the one that changed its slide last has it kept" {
@@ -87,7 +87,7 @@ test "of two tabs, the one that changed its slide last has it kept" {
   second.click("Eye")
   first.click("Moth")
   second.close()
-  expect kept(first) == Plate.moth.sketch().to_slide()
+  expect kept(first) == Plate.moth.to_slide()
 }
 
 test "a slide that can't be kept is spoken of once, and is asked about until it's kept" {
@@ -103,7 +103,7 @@ test "a slide that can't be kept is spoken of once, and is asked about until it'
   tab.set_storage_full(false)
   tab.click("Moth")
   reload(tab)
-  expect tab.browser_messages() == ["Leave site?"] and kept(tab) == Plate.moth.sketch().to_slide()
+  expect tab.browser_messages() == ["Leave site?"] and kept(tab) == Plate.moth.to_slide()
 }
 
 test "a damaged slide is spoken of, and the page opens with the fern" {
@@ -154,7 +154,7 @@ test "a slide that the browser won't read isn't replaced, and the page says so a
   expect look_of_slide(tab) != whole_l
   tab.click("Redo")
   expect look_of_slide(tab) == whole_l
-  expect kept(tab) == Plate.moth.sketch().to_slide()
+  expect kept(tab) == Plate.moth.to_slide()
   expect said.size == 1 and said[0].starts_with("This browser couldn't") and warnings(tab) == said
   expect said[0].contains("Changes to the slide won't be kept until you reload.")
 
@@ -163,7 +163,7 @@ test "a slide that the browser won't read isn't replaced, and the page says so a
   expect tab.browser_messages() == ["Leave site?"] and warnings(tab).is_empty()
   expect look_of_slide(tab) == moth
   tab.click("Invert")
-  expect kept(tab) == Plate.moth.sketch().to_slide().inverted()
+  expect kept(tab) == Plate.moth.to_slide().inverted()
 }
 
 test "a slide that was read and found damaged is replaced at the next change" {
@@ -175,5 +175,5 @@ test "a slide that was read and found damaged is replaced at the next change" {
   tab.click("Moth")
   reload(tab)
   expect tab.browser_messages().is_empty() and warnings(tab).is_empty()
-  expect kept(tab) == Plate.moth.sketch().to_slide()
+  expect kept(tab) == Plate.moth.to_slide()
 }

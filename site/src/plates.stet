@@ -1,10 +1,11 @@
-// The ready-made slides that are drawn in strokes, as the artist draws them.
+// The ready-made slides, in the order that the page offers them.
 import ./plates/ammonite
 import ./plates/eye
 import ./plates/fern
 import ./plates/medusa
 import ./plates/moth
-import ./sketch { Sketch }
+import ./plates/pear
+import ./slide { Slide }
 
 pub table Plate | label: Str {
   fern          | "Fern"
@@ -12,14 +13,16 @@ pub table Plate | label: Str {
   medusa        | "Medusa"
   ammonite      | "Shell"
   eye           | "Eye"
+  pear          | "Pear"
 }
 
-pub fn Plate.sketch(self) -> Sketch {
+pub fn Plate.to_slide(self) -> Slide {
   match self {
-    :fern => fern.sketch()
-    :moth => moth.sketch()
-    :medusa => medusa.sketch()
-    :ammonite => ammonite.sketch()
-    :eye => eye.sketch()
+    :fern => fern.sketch().to_slide()
+    :moth => moth.sketch().to_slide()
+    :medusa => medusa.sketch().to_slide()
+    :ammonite => ammonite.sketch().to_slide()
+    :eye => eye.sketch().to_slide()
+    :pear => pear.painted()
   }
 }

@@ -5,7 +5,6 @@ import ./artist
 import ./easel { Surface }
 import ./photo
 import ./plates { Plate }
-import ./plates/pear
 import ./slide { Slide }
 import ./studio
 
@@ -64,11 +63,10 @@ pub view SlidePanel() {
     </div>
     <div class="plates" role="group" aria-label="Ready-made slides">
       for plate in Plate.all {
-        <button class="small" on.click={studio.change_slide(:visitor, plate.sketch().to_slide())}>
+        <button class="small" on.click={studio.change_slide(:visitor, plate.to_slide())}>
           {plate.label}
         </button>
       }
-      <button class="small" on.click={studio.change_slide(:visitor, pear.painted())}>"Pear"</button>
     </div>
   </section>
 }

@@ -14,7 +14,7 @@ import ./tones { Polarity }
 pub type Maker = visitor | artist
 
 pub var setting = Lamp {}
-pub var drawing = Drawing(Plate.fern.sketch().to_slide())
+pub var drawing = Drawing(Plate.fern.to_slide())
 
 pub var ticks_so_far = 0
 pub var census = Census {}
