@@ -3,36 +3,36 @@
 import shading { Vec2 }
 import ./closeup { Microscope }
 import ./dish { Dish }
-import ./exposure { Exposure }
 import ./lamp { Lamp }
 import ./slide { Slide }
-import ./snapshot { Census, Printing, Snapshot }
+import ./snapshot { Census, Snapshot, ToningReport }
 import ./speck { Speck, pack_place }
 import ./spots
 import ./tones { Polarity }
+import ./toning { Toning }
 import ./water { Current }
 
 pub const first_pouring = 48_000
 const cells_per_drop = 300
 pub const drop_radius: F32 = 5
 
-// What the artist can do to the dish.
+// What can be done to the dish, by the visitor, the artist or a print in tones.
 pub type Order =
   | pour(at: Vec2)
   | stir(from: Vec2, to: Vec2)
   | follow(near: Vec2)
   | settle
-  | print_in_tones(slide: Slide, polarity: Polarity)
-  | stop_printing
+  | start_toning(slide: Slide, polarity: Polarity)
+  | stop_toning
 
 // `image` is always the visitor's slide. While a print in tones is being made, the dish is lit by
-// `printing` instead.
+// `toning` instead.
 pub unique type Darkroom {
   dish: Dish,
   current: Current = Current.new(),
   microscope: Microscope = Microscope.aimed_at(spots.center),
   image: List<F32>,
-  printing: Exposure? = none,
+  toning: Toning? = none,
   beat: F32 = 0,
   power: F32 = 1,
 }
@@ -48,13 +48,13 @@ pub unique type Darkroom {
 
   // A print in tones never touches the slide's own image, and never begins by itself.
   claim every method except [load] { identical(@image, old @image) }
-  claim every method except [obey] { old @printing is not none or @printing is none }
+  claim every method except [obey] { old @toning is not none or @toning is none }
 
 export fn open(seed: u32, slide: Slide) -> Darkroom {
   claim result.dish.poured == 48_000 and result.dish.settled.is_empty() and result.current.is_calm()
   claim result.dish.swimmers.size == 48_000
   claim result.dish.swimmers.all(swimmer => not swimmer.is_sinking)
-  claim result.printing is none
+  claim result.toning is none
 
   var dish = Dish.new(seed)
   dish.pour(first_pouring, spots.center, spots.dish_radius)
@@ -79,9 +79,9 @@ export fn Darkroom.obey(edit self, order: Order) {
 
   // A print in tones starts from the beginning, and the tools leave it running.
   claim match order {
-    :print_in_tones(_, _) => @printing is some(print) and print.ticks == 0
-    :stop_printing => @printing is none
-    else => identical(@printing, old @printing)
+    :start_toning(_, _) => @toning is some(print) and print.ticks == 0
+    :stop_toning => @toning is none
+    else => identical(@toning, old @toning)
   }
 
   match order {
@@ -89,8 +89,8 @@ export fn Darkroom.obey(edit self, order: Order) {
     :stir(from, to) => @current.stir(from, to)
     :follow(near) => @microscope = Microscope.aimed_at(near)
     :settle => @dish.let_some_settle()
-    :print_in_tones(slide, polarity) => @printing = Exposure(slide, polarity)
-    :stop_printing => @printing = none
+    :start_toning(slide, polarity) => @toning = Toning(slide, polarity)
+    :stop_toning => @toning = none
   }
 }
 
@@ -100,22 +100,22 @@ export fn Darkroom.count_sinking(self) -> Size {
 
 // This comes before each tick. It returns whether a print in tones wants the order to Settle, which
 // is its only way to sink a cell.
-export fn Darkroom.tend_print(edit self) -> Bool {
+export fn Darkroom.tend_toning(edit self) -> Bool {
   // Once a print has ended, it asks for nothing more.
-  claim if @printing is none { not result }
+  claim if @toning is none { not result }
 
   // It doesn't finish while a cell is still on its way down.
-  claim if old @printing is not none and @printing is none {
+  claim if old @toning is not none and @toning is none {
     @dish.swimmers.all(swimmer => not swimmer.is_sinking)
   }
 
   // Its light changes only on every tenth tick.
-  claim if old @printing is some(was) and @printing is some(now) {
+  claim if old @toning is some(was) and @toning is some(now) {
     now.ticks == was.ticks + 1 and (was.ticks % 10 == 0 or identical(now.image, was.image))
   }
 
-  if @printing is some(print) and print.is_finished(@dish) { @printing = none }
-  if edit @printing is some(print) { print.advance(@dish) } else { false }
+  if @toning is some(print) and print.is_finished(@dish) { @toning = none }
+  if edit @toning is some(print) { print.advance(@dish) } else { false }
 }
 
 export fn Darkroom.tick(edit self, setting: Lamp) {
@@ -123,15 +123,15 @@ export fn Darkroom.tick(edit self, setting: Lamp) {
   // else happens to them, so the dish's claims are about the tick that the page runs.
   spec was_calm = (old @current).is_calm()
   spec drifted = if was_calm { some(old @dish) } else { dish.after_drift(old @dish, old @current) }
-  spec image = if old @printing is some(print) { print.image } else { old @image }
+  spec image = if old @toning is some(print) { print.image } else { old @image }
   claim drifted is some(carried)
     and dish.after_step(carried, lamp.light_through(image, @power)) is some(stepped)
     and identical(@dish, stepped)
 
   // Unless a print in tones has the lamp, it's the visitor's, as the slide is. A print's is steady.
-  spec shining_now = if old @printing is none { setting } else { Lamp { stops: 1, hertz: 0 } }
+  spec shining_now = if old @toning is none { setting } else { Lamp { stops: 1, hertz: 0 } }
   claim identical((@beat, @power), (shining_now.beat_after(old @beat), shining_now.power(@beat)))
-  claim identical(@printing, old @printing)
+  claim identical(@toning, old @toning)
 
   // The light doesn't stir the water.
   claim identical(@current, if was_calm { old @current } else { water.after_fading(old @current) })
@@ -141,10 +141,10 @@ export fn Darkroom.tick(edit self, setting: Lamp) {
     @current.fade()
   }
 
-  shining = if @printing is none { setting } else { exposure.setting }
+  shining = if @toning is none { setting } else { toning.setting }
   @beat = shining.beat_after(@beat)
   @power = shining.power(@beat)
-  thrown = if @printing is some(print) { print.image[..] } else { @image[..] }
+  thrown = if @toning is some(print) { print.image[..] } else { @image[..] }
   @dish.step(lamp.light_through(thrown, @power))
 }
 
@@ -156,7 +156,7 @@ export fn Darkroom.snapshot(edit self, grains_drawn: Size) -> Snapshot {
   claim result.census.sinking == @dish.swimmers.count(swimmer => swimmer.is_sinking)
   claim result.swimmers.size == speck.words_per_swimmer * result.census.swimming()
   claim grains_drawn + result.new_grains.size == result.census.settled
-  claim (result.printing is none) == (@printing is none)
+  claim (result.toning is none) == (@toning is none)
 
   lamplight = @power * lamp.usual_light
   var swimmers = List<u32>()
@@ -169,7 +169,7 @@ export fn Darkroom.snapshot(edit self, grains_drawn: Size) -> Snapshot {
     power: @power,
     census: Census.of(@dish),
     closeup: @microscope.look(@dish.swimmers, lamplight),
-    printing: @printing.map(print => Printing {
+    toning: @toning.map(print => ToningReport {
       percent_done: print.percent_done(),
       mask: print.mask,
     }),

@@ -15,7 +15,7 @@ fn Darkroom.expose(edit self, setting: Lamp, seconds: Int) {
 
 // This is what the page does for each tick.
 fn Darkroom.run_one_tick(edit self, setting: Lamp) {
-  if @tend_print() { @obey(:settle) }
+  if @tend_toning() { @obey(:settle) }
   @tick(setting)
 }
 
@@ -179,14 +179,14 @@ fn Darkroom.print(
   dials: Lamp = Lamp {},
 ) -> List<Vec2> {
   (poured, grains_before) = (@dish.poured, @dish.settled.size)
-  @obey(:print_in_tones(slide, polarity))
+  @obey(:start_toning(slide, polarity))
   for _ in 0..90 * lamp.ticks_per_second {
     @run_one_tick(dials)
     expect @dish.swimmers.size + @dish.settled.size == poured
-    if @printing is none { break }
+    if @toning is none { break }
   }
 
-  expect @printing is none and not @dish.swimmers.any(swimmer => swimmer.is_sinking)
+  expect @toning is none and not @dish.swimmers.any(swimmer => swimmer.is_sinking)
   @dish.settled[grains_before..].map(grain => grain.at)
 }
 
@@ -305,7 +305,7 @@ test "the greys of an inverted photograph still print in order" {
 test "a print's light is steady for a third of a second at a time, even if the dial says flicker" {
   set_time_limit(10m)
   var room = open(9, bands()), changes = List<Int>(), before = List<Int>()
-  room.obey(:print_in_tones(bands(), :positive))
+  room.obey(:start_toning(bands(), :positive))
   for tick in 0..30 * lamp.ticks_per_second {
     room.run_one_tick(Lamp { hertz: 3 })
     var fallen = room.dish.floor.map(beam => Int(beam))
@@ -321,15 +321,15 @@ test "a print's light is steady for a third of a second at a time, even if the d
 test "once a print is stopped, only the cells that are sinking land, and another begins afresh" {
   set_time_limit(10m)
   var room = open(10, bands())
-  room.obey(:print_in_tones(bands(), :positive))
+  room.obey(:start_toning(bands(), :positive))
   room.expose(Lamp {}, 25)
-  room.obey(:stop_printing)
+  room.obey(:stop_toning)
   census = Census.of(room.dish)
   room.expose(Lamp {}, 10)
   expect census.sinking > 0 and room.dish.settled.size == census.settled + census.sinking
 
   // The cells have been feeding under the slide, but a print begins by letting them go hungry.
-  room.obey(:print_in_tones(bands(), :positive))
+  room.obey(:start_toning(bands(), :positive))
   room.expose(Lamp {}, 15)
   expect Census.of(room.dish).hungry == 48_000 - census.settled - census.sinking
 }

@@ -65,10 +65,10 @@ pub fn Dish.step(edit self, surface: [Light]) {
   // turns or moves it. `surface` has no part in this. The sort is stable, so cells at the same
   // depth stay in the order that they had.
   spec lived = all_after_living(old @swimmers, old @rng)
-  spec afloat = lived.cells.filter(swimmer => not swimmer.has_landed())
+  spec unlanded = lived.cells.filter(swimmer => not swimmer.has_landed())
   claim identical(@rng, lived.water)
   claim identical(@settled, old @settled + lived.cells.filter(Cell.has_landed).map(grain_of))
-  claim identical(@swimmers.map(unlit), afloat.sorted_by(swimmer => swimmer.depth).map(unlit))
+  claim identical(@swimmers.map(unlit), unlanded.sorted_by(swimmer => swimmer.depth).map(unlit))
 
   // The swimmers gain no more energy between them than the light that they had absorbed.
   claim @swimmers.sum(energy_of) <= (old @swimmers).sum(was => was.mind.energy + was.absorbed)
@@ -101,7 +101,7 @@ pub fn Dish.step(edit self, surface: [Light]) {
 
   prove identical(@swimmers, lived.cells)
   @land_sunken_cells()
-  prove identical(@swimmers, afloat)
+  prove identical(@swimmers, unlanded)
   @swimmers.sort_by_int(swimmer => swimmer.depth)
   spec in_order = @swimmers
   @floor.clear()
@@ -109,20 +109,20 @@ pub fn Dish.step(edit self, surface: [Light]) {
   light.shine(edit @floor, edit @swimmers)
 
   // The quick sort gives the plain one's order, and the light changes nothing else.
-  spec expected = afloat.sorted_by(swimmer => swimmer.depth)
-  proof stable_sorts_agree(in_order, expected, afloat, (a, b) => a.depth < b.depth)
+  spec expected = unlanded.sorted_by(swimmer => swimmer.depth)
+  proof stable_sorts_agree(in_order, expected, unlanded, (a, b) => a.depth < b.depth)
   prove identical(@swimmers.map(unlit), in_order.map(unlit))
 
   // So each cell is still there just once.
   prove every id in 0..@poured { is_counted_once(id, @swimmers, @settled) } by {
-    prove is_counted_once(id, afloat, @settled)
-    prove in_order.count(each => each.id == id) == afloat.count(each => each.id == id)
+    prove is_counted_once(id, unlanded, @settled)
+    prove in_order.count(each => each.id == id) == unlanded.count(each => each.id == id)
     prove @swimmers.count(each => each.id == id) == in_order.count(each => each.id == id)
   }
 
   // Landing, sorting and the light add no energy.
-  prove afloat.sum(energy_of) <= lived.cells.sum(energy_of)
-  prove in_order.sum(energy_of) == afloat.sum(energy_of)
+  prove unlanded.sum(energy_of) <= lived.cells.sum(energy_of)
+  prove in_order.sum(energy_of) == unlanded.sum(energy_of)
   prove @swimmers.sum(energy_of) == in_order.sum(energy_of)
 }
 

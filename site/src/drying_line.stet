@@ -47,7 +47,7 @@ pub fn hang(grains: Texture, cells: Size) -> Bool {
     return false
   }
 
-  put_up(png, cells, studio.printer)
+  put_up(png, cells, studio.print_owner)
   true
 }
 

@@ -1,4 +1,4 @@
-// The artist's hand: the tool that it holds, and what that does as it's moved over the dish.
+// The visitor's hand: the tool that it holds, and what that does as it's moved over the dish.
 import shading { Vec2, vec2 }
 import ./artist
 import ./closeup

@@ -45,13 +45,13 @@ pub view PrintPanel() {
 
 fn settle() {
   studio.stop_toning()
-  studio.set_printer(:visitor)
+  studio.set_print_owner(:visitor)
   studio.forget_empty_settle()
   studio.order(:visitor, :settle)
 }
 
 fn hang_up() {
-  studio.set_printer(:visitor)
+  studio.set_print_owner(:visitor)
   player.hang_up_print()
 }
 

@@ -51,8 +51,8 @@ pub fn Scene.update(edit self, latest: Snapshot) {
   fill_with_levels(@floor, latest.floor)
   if not latest.new_grains.is_empty() { @add_grains(latest.new_grains) }
 
-  @is_masked = latest.printing is not none
-  if latest.printing is some(print) { fill_with_clarity(@mask, print.mask) }
+  @is_masked = latest.toning is not none
+  if latest.toning is some(print) { fill_with_clarity(@mask, print.mask) }
 
   @subject = latest.closeup?.speck
   if latest.closeup is some(seen) {

@@ -5,7 +5,7 @@ import ./mind
 import ./slide { Slide }
 
 // `floor` is the part of the lamp's light that gets to each spot of the floor. `new_grains` has the
-// packed places of the settled cells that haven't been drawn yet. `printing` is there for as long
+// packed places of the settled cells that haven't been drawn yet. `toning` is there for as long
 // as a print in tones is being made.
 pub data Snapshot {
   swimmers: List<u32>,
@@ -14,11 +14,11 @@ pub data Snapshot {
   power: F32,
   census: Census,
   closeup: Closeup?,
-  printing: Printing?,
+  toning: ToningReport?,
 }
 
 // The lamp is shining through `mask`, in place of the slide.
-pub data Printing { percent_done: Int, mask: Slide }
+pub data ToningReport { percent_done: Int, mask: Slide }
 
 // A cell that's `sinking` is also counted under its mood.
 pub data Census {
@@ -32,8 +32,8 @@ pub data Census {
 
 pub fn Census.swimming(self) -> Int { @hungry + @content + @overexposed }
 
-// How many swimmers aren't sinking, once Settle has been pressed this many more times. Each is
-// taken to sink its usual third of the fed ones, though chance makes that a few more or fewer.
+// How many swimmers are afloat, and not sinking, after this many more Settles. Each is taken to
+// sink its usual third of the fed ones, though chance makes that a few more or fewer.
 pub fn Census.afloat_after(self, settles: Size) -> Int {
   claim if settles == 0 { result == @swimming() - @sinking }
 

@@ -1,4 +1,4 @@
-// What's on the artist's bench, and all that can be done with it.
+// What's on the bench, and all that the visitor or the artist can do with it.
 import shading { Vec2 }
 import ./cell { Cell }
 import ./darkroom { Darkroom, Order }
@@ -20,12 +20,12 @@ pub var ticks_so_far = 0
 pub var census = Census {}
 
 // Whose the print in the dish is. It's the visitor's once they press one of the buttons for it.
-pub var printer = Maker.artist
+pub var print_owner = Maker.artist
 
 // How a print in tones is getting on in this dish.
-pub type Toning = idle | running(percent_done: Int) | finished
+pub type ToningStatus = idle | running(percent_done: Int) | finished
 
-pub var toning = Toning.idle
+pub var toning = ToningStatus.idle
 pub live is_toning = @toning is :running(_)
 
 // Whether the visitor's Settle sank no cell, until that's old news.
@@ -64,7 +64,7 @@ pub fn advance(edit room: Darkroom, ticks: Int, grains_drawn: Size) -> Snapshot 
   for (maker, next) in @orders { carry_out(edit room, maker, next) }
   @orders.clear()
   for _ in 0..ticks {
-    if room.tend_print() {
+    if room.tend_toning() {
       room.obey(:settle)
       forget_empty_settle()
     }
@@ -76,7 +76,7 @@ pub fn advance(edit room: Darkroom, ticks: Int, grains_drawn: Size) -> Snapshot 
   latest = room.snapshot(grains_drawn)
   @census = latest.census
   if @is_toning {
-    @toning = if latest.printing is some(print) { :running(print.percent_done) } else { :finished }
+    @toning = if latest.toning is some(print) { :running(print.percent_done) } else { :finished }
   }
 
   forget_blank_print()
@@ -95,16 +95,16 @@ fn carry_out(edit room: Darkroom, maker: Maker, next: Order) {
 pub fn forget_empty_settle() { @was_settle_empty = false }
 
 fn forget_blank_print() {
-  if not @has_print and not @is_toning { set_printer(:artist) }
+  if not @has_print and not @is_toning { set_print_owner(:artist) }
 }
 
 pub fn order(maker: Maker, next: Order) { @orders.push((maker, next)) }
 
 pub fn cancel_orders() { @orders.clear() }
 
-pub fn set_printer(maker: Maker) { @printer = maker }
+pub fn set_print_owner(maker: Maker) { @print_owner = maker }
 
-pub fn note_fresh_dish() { (@printer, @toning) = (:artist, :idle) }
+pub fn note_fresh_dish() { (@print_owner, @toning) = (:artist, :idle) }
 
 // Neither starting nor stopping changes the slide, Undo, Redo, the dials or the kept slide.
 pub fn start_toning(polarity: Polarity) {
@@ -112,8 +112,8 @@ pub fn start_toning(polarity: Polarity) {
   claim kept_slide.keep never called
 
   forget_empty_settle()
-  order(:visitor, :print_in_tones(@drawing.slide, polarity))
-  (@printer, @toning) = (:visitor, :running(0))
+  order(:visitor, :start_toning(@drawing.slide, polarity))
+  (@print_owner, @toning) = (:visitor, :running(0))
 }
 
 pub fn stop_toning() {
@@ -122,7 +122,7 @@ pub fn stop_toning() {
 
   if not @is_toning { return }
 
-  order(:visitor, :stop_printing)
+  order(:visitor, :stop_toning)
   @toning = :idle
   forget_blank_print()
 }

@@ -1,9 +1,9 @@
 // The button that prints in tones, with its choice, and how far it has got.
 import ./artist
-import ./exposure { fewest_swimmers }
 import ./player
 import ./studio
 import ./tones { Polarity }
+import ./toning { fewest_swimmers }
 
 // Why a print can't begin now.
 live obstacle: Text? = if player.is_hanging {

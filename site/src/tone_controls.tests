@@ -226,6 +226,7 @@ test "the print is the visitor's from the press, unless it's stopped while the p
   tab.click("Print in tones")
   wait(1s)
   expect is_running(tab) and tab.is_visible("Watch the artist")
+  expect tab.name_of(css("progress")) == "Printing in tones"
   if is_stopped { tab.click("Stop") }
   tab.reload()
   expect tab.browser_messages().size == if is_stopped { 0 } else { 1 }

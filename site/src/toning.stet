@@ -1,4 +1,4 @@
-// A print in tones, from the press until its last cell has landed.
+// Toning is the making of a print in tones, from the press until its last cell has landed.
 //
 // It shines the lamp through a mask of soot in place of the slide. Under the soot the cells stay
 // hungry, and keep swimming. One that finds a pinhole is fed there, and can then be let settle. So
@@ -37,7 +37,7 @@ const most_grains_per_spot: F32 = 3.5
 const eagerness: F32 = 0.13
 
 // `image` is the mask as the lamp throws it. The grains before `first_grain` were there already.
-pub type Exposure {
+pub type Toning {
   depths: List<F32>,
   pub readonly ticks: Size = 0,
   pub readonly mask: Slide,
@@ -47,19 +47,19 @@ pub type Exposure {
   rng: Rng = random.new(1),
 }
 
-pub fn Exposure.new(slide: Slide, polarity: Polarity) -> Exposure {
+pub fn Toning.new(slide: Slide, polarity: Polarity) -> Toning {
   mask = Slide.smoked()
-  Exposure { depths: tones.depths(slide, polarity), image: lamp.project(mask), mask }
+  Toning { depths: tones.depths(slide, polarity), image: lamp.project(mask), mask }
 }
 
-pub fn Exposure.percent_done(self) -> Int { min(100 * @ticks / all_landed, 99) }
+pub fn Toning.percent_done(self) -> Int { min(100 * @ticks / all_landed, 99) }
 
-pub fn Exposure.is_finished(self, dish: Dish) -> Bool {
+pub fn Toning.is_finished(self, dish: Dish) -> Bool {
   @ticks > last_pinholes and not dish.swimmers.any(swimmer => swimmer.is_sinking)
 }
 
 // Gets the light ready for the next tick. Returns whether the fed cells should be let settle first.
-pub fn Exposure.advance(edit self, dish: Dish) -> Bool {
+pub fn Toning.advance(edit self, dish: Dish) -> Bool {
   if @ticks == first_pinholes { @plan(dish) }
   if first_pinholes <= @ticks <= last_pinholes and @ticks % ticks_per_mask == 0 {
     @mask = if @ticks < last_pinholes { @next_mask(dish) } else { Slide.smoked() }
@@ -71,13 +71,13 @@ pub fn Exposure.advance(edit self, dish: Dish) -> Bool {
 }
 
 // By now, any cells that were sinking at the press have landed.
-fn Exposure.plan(edit self, dish: Dish) {
+fn Toning.plan(edit self, dish: Dish) {
   @first_grain = dish.settled.size
   affordable = share_of_cells * F32(dish.swimmers.size) / max(@depths.sum(), 1)
   @grains_at_deepest = min(affordable, most_grains_per_spot)
 }
 
-fn Exposure.next_mask(edit self, dish: Dish) -> Slide {
+fn Toning.next_mask(edit self, dish: Dish) -> Slide {
   // The picture deepens quickly at first, while there are cells to spare.
   time_left = max(F32(full_depth - @ticks) / (full_depth - first_pinholes), 0)
   grains_due = @grains_at_deepest * (1 - time_left * time_left)
