@@ -21,8 +21,14 @@ const config = site.Config { wasm: ["site/src/darkroom"] }
 
 with GpuWait = ShaderWait {}, PngMaker = CanvasPngMaker {}, Drawer = BrowserDrawer {}
 
-// No other code can write over what's kept, and so go round kept_slide's claims.
-claim never uses Storage.set_file except [kept_slide.fetch, kept_prints.keep, cabinet.remove]
+// No other code can write over what's kept, and so go round kept_slide's claims. The first of these
+// three starts the loop that writes the slide, the second writes a new print, and the third removes
+// a print that's taken down or discarded.
+claim never uses Storage.set_file except [
+  kept_slide.read_then_start_writing,
+  kept_prints.keep,
+  cabinet.remove,
+]
 
 type Shortcut = undo | redo
 

@@ -1,29 +1,52 @@
 // Where the visitor's work is kept between visits: one sealed file for each thing, in the browser.
+// `put` seals each file, and `get` is the one way back to what's in it.
 import widgets/toasts
 import ./seal
 
 pub const folder = "cabinet/"
 
+// A file that came from listing its folder needn't be looked up again.
+pub type Source = under(key: Text) | listed(File)
+
+// A file that the browser has `refused` to read may still be whole.
+pub type Reading = whole(contents: List<u8>) | damaged | missing | refused
+
 // A test's browser never refuses to read, so reading is a port, which a test can have refuse. What
 // it finds is still sealed.
 pub port Drawer {
-  read(key: Str) within forever -> found(List<u8>) | missing | refused
+  read(source: Source) within forever -> found(List<u8>) | missing | refused
 }
 
 pub data BrowserDrawer {}
 
 pub BrowserDrawer is Drawer {
-  fn read(self, key: Str) -> Drawer.read {
-    claim if result is :missing { Storage.get_file(key) returned :missing }
+  fn read(self, source: Source) -> Drawer.read {
+    claim if result is :missing {
+      source is :under(key) and Storage.get_file(key) returned :missing
+    }
+
     claim if result is :found(sealed) {
       last Files.read_bytes returned some(whole) and whole == sealed
     }
 
-    match await Storage.get_file(key) {
-      :found(file) => :found(await Files.read_bytes(file) else return :refused)
-      :missing => :missing
-      :failed(_) => :refused
+    file = match source {
+      :listed(known) => known
+      :under(key) => match await Storage.get_file(key) {
+        :found(found) => found
+        :missing => return :missing
+        :failed(_) => return :refused
+      }
     }
+
+    :found(await Files.read_bytes(file) else return :refused)
+  }
+}
+
+pub fn get(source: Source) -> Reading {
+  match await Drawer.read(source) {
+    :found(sealed) => :whole((seal.unsealed(sealed) else return :damaged).list())
+    :missing => :missing
+    else => :refused
   }
 }
 
@@ -35,12 +58,6 @@ pub fn put(key: Str, contents: [u8]) -> Bool {
 
 // Returns false if the browser refused.
 pub fn remove(key: Str) -> Bool { await Storage.set_file(key, none) }
-
-// It's none if the file is damaged.
-pub fn contents_of(file: File) -> List<u8>? {
-  kept = try await Files.read_bytes(file)
-  (try seal.unsealed(kept)).list()
-}
 
 pub fn holds_anything() -> Bool {
   await Storage.files(folder) is some(found) and not found.is_empty()

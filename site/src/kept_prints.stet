@@ -28,10 +28,10 @@ pub fn list() -> List<(Text, File)>? {
   (try await Storage.files(folder)).sorted_by(((key, _)) => number_in(key) else 0).reversed()
 }
 
-// It's none if the print is damaged.
+// It's none if the print is damaged, or the browser won't read it. The page calls both damaged.
 pub fn read_print(key: Str, file: File) -> Print? {
   number = try number_in(key)
-  contents = try await cabinet.contents_of(file)
+  :whole(contents) = await cabinet.get(:listed(file)) else return none
   Sheet { cells, png } = try bytes.try_decode<Sheet>(contents)
   Print { number, file: file_of(number, png), cells, keeping: :kept(key) }
 }

@@ -1,4 +1,6 @@
 import test_tabs { BrowserTab, css }
+import ./cabinet { Drawer }
+import ./kept_slide { FakeDrawer }
 import ./seal
 import ./visit {
   caption, captions, hang_a_print, look_of_slide, open_page, prints_on_line, reload,
@@ -37,6 +39,16 @@ test "if one print is damaged, the page says so, and shows the slide and the oth
   tab.click("Discard")
   reload(tab)
   expect warnings(tab).is_empty() and captions(tab) == [caption(1, 100)]
+}
+
+test "a print that the browser won't read is called damaged too, and is left where it is"
+    with Drawer = FakeDrawer { answer: :refused } {
+  set_time_limit(5m)
+  tab = open_page()
+  keep_print(tab, 1)
+  reload(tab)
+  expect tab.has_text(css(".toast"), "Couldn't bring back 1 damaged print.")
+  expect captions(tab).is_empty() and tab.stored_file(test_key(1))?.body == kept_bytes(100)
 }
 
 test "while a print of the visitor's is on the line, it says that only Save makes a lasting copy" {

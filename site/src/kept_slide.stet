@@ -1,7 +1,6 @@
 // Keeps the slide as the visitor last changed it, for their next visit.
 import bytes
 import ./cabinet { Drawer }
-import ./seal
 import ./slide { Slide }
 
 const key = cabinet.folder + "slide"
@@ -13,39 +12,33 @@ var has_failed = false
 
 pub live is_at_risk = @waiting is not none or @is_writing or @has_failed
 
-// It's none if there's no slide to bring back. Nothing is written until this has returned, and
-// nothing at all if the browser wouldn't read.
-pub fn fetch() -> Slide? {
+// Returns the slide to bring back, if there is one. These are one step so that nothing is written
+// before the read, and nothing at all if the browser wouldn't read.
+pub fn read_then_start_writing() -> Slide? {
   // The kept slide is only written over once it has been read, or there's known to be none.
   claim before write_changes() {
-    Drawer.read(key) returned :found(_) or Drawer.read(key) returned :missing
+    Drawer.read(:under(key)) returned :found(_) or Drawer.read(:under(key)) returned :missing
   }
 
-  found = match await Drawer.read(key) {
-    :found(sealed) => unseal(sealed)
-    :missing => none
-    else => {
-      cabinet.warn(
-        "This browser couldn't look for a slide from your last visit. "
-          + "Changes to the slide won't be kept until you reload."
-      )
-      return none
-    }
+  reading = await cabinet.get(:under(key))
+  if reading is :refused {
+    cabinet.warn(
+      "This browser couldn't look for a slide from your last visit. "
+        + "Changes to the slide won't be kept until you reload."
+    )
+    return none
   }
 
-  // A touch in the moment before the kept slide came back mustn't replace it.
-  if found is not none { @waiting = none }
+  found = if reading is :whole(contents) { bytes.try_decode<Slide>(contents) } else { none }
+  if found is not none {
+    // A touch in the moment before the kept slide came back mustn't replace it.
+    @waiting = none
+  } else if reading is not :missing {
+    cabinet.warn("Your kept slide is damaged, so it couldn't be brought back.")
+  }
+
   write_changes()
   found
-}
-
-fn unseal(sealed: [u8]) -> Slide? {
-  if seal.unsealed(sealed) is some(contents) and bytes.try_decode<Slide>(contents) is some(found) {
-    return found
-  }
-
-  cabinet.warn("Your kept slide is damaged, so it couldn't be brought back.")
-  none
 }
 
 pub fn keep(latest: Slide) { @waiting = latest }

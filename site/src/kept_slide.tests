@@ -2,6 +2,7 @@ import codec
 import shading { vec2 }
 import test_tabs { BrowserTab, css, wait }
 import ./plates { Plate }
+import ./seal
 import ./visit {
   all_swimming, choose_photo, color_near, drag_across, drag_by_keys, draw_an_l, figures, is_dark,
   is_leaf_green, look_of_slide, open_page, open_water, pour_a_drop, reload, warnings,
@@ -121,10 +122,10 @@ test "a damaged slide is spoken of, and the page opens with the fern" {
 }
 
 // Stands in for the browser, and gives whatever answer the test has put here.
-shared type FakeDrawer { answer: Drawer.read = :missing }
+pub shared type FakeDrawer { pub answer: Drawer.read = :missing }
 
-FakeDrawer is Drawer {
-  fn read(self, _key: Str) -> Drawer.read { @answer }
+pub FakeDrawer is Drawer {
+  fn read(self, _source: cabinet.Source) -> Drawer.read { @answer }
 }
 
 fn sealed_slide(tab: BrowserTab) -> List<u8> {

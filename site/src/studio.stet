@@ -49,7 +49,7 @@ pub live has_print = @census.settled > 0 or @is_settling
 pub live afloat = @census.afloat_after(@orders.count(((_, next)) => next is :settle))
 
 task bring_back_slide {
-  if await kept_slide.fetch() is some(kept) {
+  if await kept_slide.read_then_start_writing() is some(kept) {
     stop_toning()
     @drawing.start_over(kept)
   }
