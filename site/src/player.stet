@@ -6,7 +6,6 @@ import ./darkroom { Darkroom }
 import ./dish_picture
 import ./drying_line
 import ./kept_slide
-import ./lamp
 import ./microscope_picture
 import ./print_picture
 import ./scene { Scene }
@@ -14,11 +13,7 @@ import ./slice_picture
 import ./slide_picture
 import ./snapshot { Census }
 import ./studio
-
-// A slow machine runs the world slowly, and doesn't fall ever further behind.
-const most_ticks_per_frame = 3.0
-
-const slow_pace = 0.2
+import ./timekeeper { Stride, Timekeeper }
 
 pub type Picture = dish | slide | print | microscope | slice
 
@@ -74,32 +69,21 @@ task play {
 fn play_until_gpu_is_lost(edit room: Darkroom) {
   lost_before = @gpus_lost
   var world = Scene.new()
-  var last_frame = await Window.next_frame(), ticks_due = 1.0
+  var time = Timekeeper(await Window.next_frame())
   loop {
     now = await Window.next_frame()
 
     // A hidden tab may have a new GPU by its next frame, which can't draw the old one's Scene.
     if @gpus_lost != lost_before { return }
 
-    pace = if @is_slow { slow_pace } else { 1.0 }
-    ticks = min((now - last_frame) / 1000 * lamp.ticks_per_second * pace, most_ticks_per_frame)
-    last_frame = now
-    ticks_due += ticks
-    if ticks_due >= 1 {
-      world.update(studio.advance(edit room, ticks_due.to_int_clamped(), world.grain_count))
-    }
-
-    ticks_due -= ticks_due.floor()
-    world.time += F32(ticks) / lamp.ticks_per_second
-    world.ahead = F32(ticks_due)
-    world.show_slide(studio.drawing.slide, studio.drawing.version)
+    move_on(edit room, edit world, time.stride_to(now, @is_slow))
     for picture, canvas in @canvases { draw(picture, canvas, world) }
     if (@is_hanging or @is_fresh_dish_due) and not studio.is_settling {
       // The dish stands still meanwhile, and is only emptied once its print is safely on the line.
       is_hung = await hang(world.grains, world.grain_count) else return
       if is_hung or (@is_fresh_dish_due and world.grain_count == 0) {
         replace_dish(edit room, studio.census, world.grain_count)
-        ticks_due = 1.0
+        time.tick_soon()
       }
 
       // Only grains outlast a snapshot. A new Scene for blank paper would just make the glare jump.
@@ -107,6 +91,16 @@ fn play_until_gpu_is_lost(edit room: Darkroom) {
       (@is_hanging, @is_fresh_dish_due) = (false, false)
     }
   }
+}
+
+fn move_on(edit room: Darkroom, edit world: Scene, stride: Stride) {
+  if stride.ticks > 0 {
+    world.update(studio.advance(edit room, stride.ticks, world.grain_count))
+  }
+
+  world.time += stride.seconds
+  world.ahead = stride.ahead
+  world.show_slide(studio.drawing.slide, studio.drawing.version)
 }
 
 // Returns whether the print was hung, which blank paper isn't. It's none if the GPU is lost first,
