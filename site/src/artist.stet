@@ -2,13 +2,13 @@
 import math { tau }
 import shading { Vec2, direction }
 import ./cabinet
+import ./changeover
 import ./lamp { Lamp, ticks_per_second }
 import ./plates/ammonite
 import ./plates/eye
 import ./plates/fern
 import ./plates/medusa
 import ./plates/moth
-import ./player
 import ./sketch { Sketch }
 import ./slide { Slide }
 import ./spots
@@ -155,10 +155,10 @@ fn settle(words: Str) {
 }
 
 fn hang_up() {
-  player.hang_up_print()
+  changeover.ask_to_hang_print()
   studio.set_lamp(Lamp {})
   await say("The print goes on the line to dry.", 3)
-  await until not player.is_hanging
+  await until not changeover.is_hanging
 }
 
 fn say(words: Str, seconds: Int) {

@@ -2,13 +2,15 @@
 import browser
 import icons { Icon }
 import ./artist
+import ./changeover
 import ./dish
+import ./gpu_watch
 import ./hand { Tool }
 import ./kept_slide
 import ./player { Picture }
 import ./studio
 
-live caption: Text = if player.is_fresh_dish_due and player.is_hanging {
+live caption: Text = if changeover.due == :hanging_for_fresh_dish {
   "The print goes on the line first, and then you get a fresh dish."
 } else if hand.tool == :pour and studio.census.swimming() >= dish.most_swimmers {
   "The dish is full. Let some cells settle, to make room."
@@ -36,7 +38,7 @@ pub view Easel() {
         label="A dish of swimming algae, which gather into a green picture of the slide."
       />
       <p id="keys">"Arrows move, faster with Shift. Hold Space to use the tool."</p>
-      if player.has_gpu == false {
+      if gpu_watch.has_gpu == false {
         <p class="alert">"This page needs a browser with WebGPU."</p>
       }
     </div>
@@ -109,7 +111,7 @@ view Tools() {
 
 fn start_afresh() {
   // The press is always heard. It leaves the slide, Undo, Redo and the kept slide alone.
-  claim player.is_fresh_dish_due and not artist.is_working and not studio.is_toning
+  claim changeover.is_for_fresh_dish and not artist.is_working and not studio.is_toning
   claim identical(studio.drawing, old studio.drawing)
   claim kept_slide.keep never called
 
@@ -121,7 +123,7 @@ fn start_afresh() {
   )
 
   artist.step_aside()
-  player.ask_for_fresh_dish()
+  changeover.ask_for_fresh_dish()
 }
 
 view ToolIcon(tool: Tool) {

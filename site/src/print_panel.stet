@@ -1,6 +1,7 @@
 import browser
 import icons { Icon }
 import ./artist
+import ./changeover
 import ./player
 import ./snapshot { Census }
 import ./studio
@@ -17,18 +18,14 @@ pub view PrintPanel() {
         on.mount={player.show(:print, element)}
       ></canvas>
       <div class="actions">
-        <button
-          class="primary"
-          disabled={player.is_hanging or player.is_fresh_dish_due}
-          on.click={settle()}
-        >
+        <button class="primary" disabled={changeover.due != :nothing} on.click={settle()}>
           <Icon name={icons.arrow_down_to_line}/>"Settle"
         </button>
-        <button disabled={studio.census.settled == 0 or player.is_hanging} on.click={hang_up()}>
+        <button disabled={studio.census.settled == 0 or changeover.is_hanging} on.click={hang_up()}>
           <Icon name={icons.paperclip}/>"Hang up"
         </button>
         <small class="muted" role="status">
-          if player.is_hanging and studio.is_settling {
+          if changeover.is_hanging and studio.is_settling {
             "Waiting for the last cells to land."
           } else if studio.was_settle_empty {
             <span class="news">"No cell sank. Only fed cells settle."</span>
@@ -52,7 +49,7 @@ fn settle() {
 
 fn hang_up() {
   studio.set_print_owner(:visitor)
-  player.hang_up_print()
+  changeover.ask_to_hang_print()
 }
 
 view Count(census: Census) {

@@ -1,14 +1,14 @@
 // The button that prints in tones, with its choice, and how far it has got.
 import ./artist
-import ./player
+import ./changeover
 import ./studio
 import ./tones { Polarity }
 import ./toning { fewest_swimmers }
 
 // Why a print can't begin now.
-live obstacle: Text? = if player.is_hanging {
+live obstacle: Text? = if changeover.is_hanging {
   "A print is being hung."
-} else if player.is_fresh_dish_due {
+} else if changeover.due == :fresh_dish {
   "A fresh dish is on its way."
 } else if studio.census.swimming() < fewest_swimmers {
   "Fewer than {fewest_swimmers.with_commas()} cells are swimming. Pour in more to print in tones."
