@@ -3,7 +3,6 @@ import site
 import widgets/dialog
 import widgets/shortcuts
 import widgets/toasts
-import ./artist
 import ./cabinet { BrowserDrawer, Drawer }
 import ./drying_line { DryingLine }
 import ./easel { Easel }
@@ -12,10 +11,10 @@ import ./kept_slide
 import ./lamp_panel { LampPanel }
 import ./leaving
 import ./microscope_panel { MicroscopePanel }
+import ./presses
 import ./print_panel { PrintPanel }
 import ./print_picture { CanvasPngMaker, GpuWait, PngMaker, ShaderWait }
 import ./slide_panel { SlidePanel }
-import ./studio
 
 const config = site.Config { wasm: ["site/src/darkroom"] }
 
@@ -40,12 +39,9 @@ view Page() {
   ]
 
   fn run(shortcut: Shortcut) {
-    if shortcut == :redo and not studio.drawing.can_redo() { return }
-
-    artist.step_aside()
     match shortcut {
-      :undo => studio.undo_drawing()
-      :redo => studio.redo_drawing()
+      :undo => presses.undo()
+      :redo => presses.redo()
     }
   }
 

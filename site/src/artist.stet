@@ -22,11 +22,7 @@ pub var place: Vec2? = none
 
 var has_looked = false
 
-pub fn start() {
-  studio.stop_toning()
-  studio.forget_empty_settle()
-  @is_working = true
-}
+pub fn start() { @is_working = true }
 
 // The visitor gets a steady lamp, whatever the artist was in the middle of.
 pub fn step_aside() {

@@ -20,15 +20,11 @@ pub live is_for_fresh_dish = @due is :fresh_dish | :hanging_for_fresh_dish
 pub live is_ready = @due != :nothing and not studio.is_settling
 
 pub fn ask_to_hang_print() {
-  studio.stop_toning()
-  studio.forget_empty_settle()
   @due = if @is_for_fresh_dish { :hanging_for_fresh_dish } else { :hanging }
 }
 
 // Any print that's in the dish is hung up first, and stays whoever's it was.
 pub fn ask_for_fresh_dish() {
-  studio.stop_toning()
-  studio.forget_empty_settle()
   @due = if studio.has_print or @is_hanging { :hanging_for_fresh_dish } else { :fresh_dish }
 }
 

@@ -6,8 +6,8 @@ import ./changeover
 import ./dish
 import ./gpu_watch
 import ./hand { Tool }
-import ./kept_slide
 import ./player { Picture }
+import ./presses
 import ./studio
 
 live caption: Text = if changeover.due == :hanging_for_fresh_dish {
@@ -45,10 +45,10 @@ pub view Easel() {
     <div class="caption">
       if artist.is_working {
         <p id="remark" role="status">{artist.remark}</p>
-        <button class="link" on.click={artist.step_aside()}>"Take over"</button>
+        <button class="link" on.click={presses.take_over()}>"Take over"</button>
       } else {
         <p role="status">{@caption}</p>
-        <button class="link" on.click={artist.start()}>"Watch the artist"</button>
+        <button class="link" on.click={presses.watch_artist()}>"Watch the artist"</button>
       }
     </div>
     <Tools/>
@@ -105,25 +105,8 @@ view Tools() {
         on.input={hand.resize_brush(value)}
       />
     </label>
-    <button on.click={start_afresh()}><Icon name={icons.refresh_cw}/>"Fresh dish"</button>
+    <button on.click={presses.start_afresh()}><Icon name={icons.refresh_cw}/>"Fresh dish"</button>
   </div>
-}
-
-fn start_afresh() {
-  // The press is always heard. It leaves the slide, Undo, Redo and the kept slide alone.
-  claim changeover.is_for_fresh_dish and not artist.is_working and not studio.is_toning
-  claim identical(studio.drawing, old studio.drawing)
-  claim kept_slide.keep never called
-
-  // The settings stay too, but for the dials if the artist had them.
-  claim old artist.is_working or identical(studio.setting, old studio.setting)
-  claim identical(
-    (hand.tool, hand.brush_radius, player.is_slow),
-    old (hand.tool, hand.brush_radius, player.is_slow),
-  )
-
-  artist.step_aside()
-  changeover.ask_for_fresh_dish()
 }
 
 view ToolIcon(tool: Tool) {

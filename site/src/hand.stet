@@ -1,10 +1,10 @@
 // The visitor's hand: the tool that it holds, and what that does as it's moved over the dish.
 import shading { Vec2, vec2 }
-import ./artist
 import ./closeup
 import ./darkroom
 import ./dish_picture { camera }
 import ./kept_slide
+import ./presses
 import ./spots
 import ./studio
 import ./water
@@ -56,7 +56,7 @@ task keep_pouring {
 pub fn pick_up(chosen: Tool) {
   claim identical(studio.drawing, old studio.drawing) and kept_slide.keep never called
 
-  if chosen != :follow { artist.step_aside() }
+  if chosen != :follow { presses.take_over() }
   @tool = chosen
 }
 
@@ -99,7 +99,7 @@ fn put_down(grip: Grip, at: Vec2) {
 
   if @pressing is not none { return }
 
-  if @tool != :follow { artist.step_aside() }
+  if @tool != :follow { presses.take_over() }
   (@pressing, @place, @has_painted) = (grip, at, false)
   match @tool {
     :pour => studio.order(:visitor, :pour(at))

@@ -1,5 +1,5 @@
-import ./artist
-import ./lamp { Hertz, Lamp, Stops }
+import ./lamp { Lamp }
+import ./presses
 import ./studio
 
 pub view LampPanel() {
@@ -16,7 +16,7 @@ pub view LampPanel() {
         max={lamp.most_stops}
         step="0.25"
         value={studio.setting.stops}
-        on.input={turn_brightness(value)}
+        on.input={presses.turn_brightness(value)}
       />
     </div>
     <div class="dial">
@@ -29,7 +29,7 @@ pub view LampPanel() {
         max={lamp.most_hertz}
         step="0.1"
         value={studio.setting.hertz}
-        on.input={turn_flicker(value)}
+        on.input={presses.turn_flicker(value)}
       />
     </div>
     <p id="forecast" class="note">
@@ -40,23 +40,6 @@ pub view LampPanel() {
       }
     </p>
   </section>
-}
-
-// The dial that's moved takes the visitor's value. The other stays, unless the artist had it.
-fn turn_brightness(stops: Stops) {
-  spec hertz = if old artist.is_working { 0.0 } else { old studio.setting.hertz }
-  claim studio.setting == Lamp { stops, hertz } and not artist.is_working
-
-  artist.step_aside()
-  studio.set_lamp(Lamp { ..studio.setting, stops })
-}
-
-fn turn_flicker(hertz: Hertz) {
-  spec stops = if old artist.is_working { 0.0 } else { old studio.setting.stops }
-  claim studio.setting == Lamp { stops, hertz } and not artist.is_working
-
-  artist.step_aside()
-  studio.set_lamp(Lamp { ..studio.setting, hertz })
 }
 
 fn rate(hertz: F64) -> Text {

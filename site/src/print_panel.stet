@@ -1,14 +1,16 @@
 import browser
 import icons { Icon }
-import ./artist
 import ./changeover
 import ./player
+import ./presses
 import ./snapshot { Census }
 import ./studio
 import ./tone_controls { ToneControls }
 
+// A click anywhere in the panel bubbles up to the section, and takes over from the artist.
+// Positive and Negative rely on that. The other buttons have already taken over by then.
 pub view PrintPanel() {
-  <section aria-labelledby="print-title" on.click={artist.step_aside()}>
+  <section aria-labelledby="print-title" on.click={presses.take_over()}>
     <h2 id="print-title">"Print"</h2>
     <div class="beside">
       <canvas
@@ -18,10 +20,13 @@ pub view PrintPanel() {
         on.mount={player.show(:print, element)}
       ></canvas>
       <div class="actions">
-        <button class="primary" disabled={changeover.due != :nothing} on.click={settle()}>
+        <button class="primary" disabled={changeover.due != :nothing} on.click={presses.settle()}>
           <Icon name={icons.arrow_down_to_line}/>"Settle"
         </button>
-        <button disabled={studio.census.settled == 0 or changeover.is_hanging} on.click={hang_up()}>
+        <button
+          disabled={studio.census.settled == 0 or changeover.is_hanging}
+          on.click={presses.hang_up()}
+        >
           <Icon name={icons.paperclip}/>"Hang up"
         </button>
         <small class="muted" role="status">
@@ -38,18 +43,6 @@ pub view PrintPanel() {
     <ToneControls/>
     <Count census={studio.census}/>
   </section>
-}
-
-fn settle() {
-  studio.stop_toning()
-  studio.set_print_owner(:visitor)
-  studio.forget_empty_settle()
-  studio.order(:visitor, :settle)
-}
-
-fn hang_up() {
-  studio.set_print_owner(:visitor)
-  changeover.ask_to_hang_print()
 }
 
 view Count(census: Census) {

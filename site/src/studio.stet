@@ -1,4 +1,5 @@
-// What's on the bench, and all that the visitor or the artist can do with it.
+// What's on the bench, and all that the visitor or the artist can do with it. The visitor's
+// controls come by way of presses.stet, which says what each of them interrupts.
 import shading { Vec2 }
 import ./cell { Cell }
 import ./darkroom { Darkroom, Order }
@@ -19,7 +20,7 @@ pub var drawing = Drawing(Plate.fern.to_slide())
 pub var ticks_so_far = 0
 pub var census = Census {}
 
-// Whose the print in the dish is. It's the visitor's once they press one of the buttons for it.
+// Whose the print in the dish is. One that's left blank goes back to the artist.
 pub var print_owner = Maker.artist
 
 // How a print in tones is getting on in this dish.
@@ -95,14 +96,14 @@ fn carry_out(edit room: Darkroom, maker: Maker, next: Order) {
 pub fn forget_empty_settle() { @was_settle_empty = false }
 
 fn forget_blank_print() {
-  if not @has_print and not @is_toning { set_print_owner(:artist) }
+  if not @has_print and not @is_toning { @print_owner = :artist }
 }
 
 pub fn order(maker: Maker, next: Order) { @orders.push((maker, next)) }
 
 pub fn cancel_orders() { @orders.clear() }
 
-pub fn set_print_owner(maker: Maker) { @print_owner = maker }
+pub fn give_print_to_visitor() { @print_owner = :visitor }
 
 pub fn note_fresh_dish() { (@print_owner, @toning) = (:artist, :idle) }
 
@@ -111,9 +112,8 @@ pub fn start_toning(polarity: Polarity) {
   claim identical((@drawing, @setting), old (@drawing, @setting))
   claim kept_slide.keep never called
 
-  forget_empty_settle()
   order(:visitor, :start_toning(@drawing.slide, polarity))
-  (@print_owner, @toning) = (:visitor, :running(0))
+  @toning = :running(0)
 }
 
 pub fn stop_toning() {

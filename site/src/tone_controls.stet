@@ -1,6 +1,6 @@
 // The button that prints in tones, with its choice, and how far it has got.
-import ./artist
 import ./changeover
+import ./presses
 import ./studio
 import ./tones { Polarity }
 import ./toning { fewest_swimmers }
@@ -26,19 +26,13 @@ live is_slide_even = tones.is_even(studio.drawing.slide)
 pub view ToneControls() {
   var polarity = Polarity.positive
 
-  fn press() {
-    if studio.is_toning { return studio.stop_toning() }
-
-    // The artist steadies the lamp on the way out, which would stop a print that had begun.
-    artist.step_aside()
-    studio.start_toning(@polarity)
-  }
-
   <div class="tones">
     <button
       disabled={not studio.is_toning and @obstacle is not none}
       aria-describedby="toning"
-      on.click={press()}
+      on.click={
+        if studio.is_toning { presses.stop_toning() } else { presses.start_toning(@polarity) }
+      }
     >
       if studio.is_toning { "Stop" } else { "Print in tones" }
     </button>
