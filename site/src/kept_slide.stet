@@ -12,8 +12,8 @@ var has_failed = false
 
 pub live is_at_risk = @waiting is not none or @is_writing or @has_failed
 
-// Returns the slide to bring back, if there is one. These are one step so that nothing is written
-// before the read, and nothing at all if the browser wouldn't read.
+// Returns the slide to bring back, if there is one. One function does both jobs so that nothing is
+// written before the read, and nothing at all if the browser wouldn't read.
 pub fn read_then_start_writing() -> Slide? {
   // The kept slide is only written over once it has been read, or there's known to be none.
   claim before write_changes() {
